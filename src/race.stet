@@ -1,0 +1,51 @@
+// A race as a trainer describes it in a JSON file. Every range is checked here, as the file is
+// read.
+import json { Json }
+
+pub type Lane = Int where 1 <= it <= 20
+pub type Seconds = Decimal(3) where 0 <= it <= 3600
+pub type Speed = Decimal(3) where -20 <= it <= 20  // meters a second, and negative is backward
+pub type StartDistance = Decimal(3) where 0.001 <= it <= 20_000
+pub type ColumnMs = Decimal(1) where 0.1 <= it <= 20
+
+pub type Label = Text where is_label(it), "must be one line of at most 60 characters"
+
+fn is_label(text: Str) -> Bool {
+  text.char_count() <= 60
+    and not text.chars.any(char => char is '\n' | '\t' or char.is_unsafe_to_print())
+}
+
+pub data Camera {
+  column_ms: ColumnMs = 1,  // the time from one column of the picture to the next
+  seconds: Seconds = 60,    // how long it runs
+}
+
+pub data SpeedPoint { at: Seconds, speed: Speed }
+
+pub type Speeds = List<SpeedPoint>
+  where it.size > 0 and every i in 1..it.size { it[i - 1].at < it[i].at },
+    "must have at least one entry, with each later than the one before"
+
+pub data Boat {
+  lane: Lane,
+  name: Label = "",
+  start: StartDistance,  // meters from the bow to the line when the clock starts
+  speeds: Speeds,
+}
+
+pub type Boats = List<Boat>
+  where it.size > 0 and has_distinct_lanes(it),
+    "must have at least one boat, and no two in the same lane"
+
+fn has_distinct_lanes(boats: [Boat]) -> Bool {
+  every i in 0..boats.size {
+    every j in 0..i { boats[i].lane != boats[j].lane }
+  }
+}
+
+pub data Race { title: Label = "Photo finish", camera: Camera = Camera {}, boats: Boats }
+
+Race is Json
+
+// A misspelled field is an error, so that it can't quietly take its default.
+pub fn parse(source: [u8]) -> Race { json.decode_strict<Race>(source) }
