@@ -1,0 +1,34 @@
+import ./race { Seconds, Speed, SpeedPoint, StartDistance }
+
+fn arrival(start: StartDistance, speeds: [(Seconds, Speed)], camera: Camera = Camera {}) -> Int? {
+  boat = Boat { lane: 1, start, speeds: speeds.map(((at, speed)) => SpeedPoint { at, speed }) }
+  Track(boat, camera).arrival(last_column(camera))
+}
+
+test "a bow exactly on the line has arrived, and a millimeter short it hasn't" {
+  expect arrival(4.996, [(0, 5)]) == 1000
+  expect arrival(5, [(0, 5)]) == 1000
+  expect arrival(5.001, [(0, 5)]) == 1001
+}
+
+test "a boat that speeds up evenly from rest covers half of a t squared" {
+  expect arrival(4, [(0, 0), (3, 6)]) == 2000
+}
+
+test "a boat that crosses, backs up and crosses again is timed the first time" {
+  expect arrival(1, [(0, 2), (1, 2), (1.5, -4), (2.5, -4), (3, 5)]) == 500
+}
+
+test "a boat that stops short never arrives" {
+  expect arrival(2.001, [(0, 2), (2, 0)]) is none
+  expect arrival(2, [(0, 2), (2, 0)]) == 2000
+}
+
+test "the camera's last column counts, and nothing after it" {
+  camera = Camera { column_ms: 2.5, seconds: 1 }
+  expect arrival(5, [(0, 5)], camera) == 400
+  expect arrival(5.001, [(0, 5)], camera) is none
+}
+
+expect clock_text(Camera {}, 1002) == "1.002"
+expect clock_text(Camera { column_ms: 2.5 }, 3) == "0.0075"
