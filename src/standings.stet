@@ -1,0 +1,56 @@
+// The finishing order, which depends on nothing but the columns in which the bows arrive.
+import ./race { Race }
+import ./track { Track }
+
+pub data Standing { column: Int, place: Int, is_tied: Bool }
+
+fn count_before(arrivals: [Int?], column: Int) -> Int {
+  arrivals.count(arrival => arrival is some(other) and other < column)
+}
+
+// Tied boats share the higher place, and the places that they use up are skipped: 1, 2, 2, 4.
+fn standing(arrivals: [Int?], index: Int) -> Standing? {
+  column = try arrivals[index]
+  Standing {
+    column,
+    place: 1 + count_before(arrivals, column),
+    is_tied: any other in 0..arrivals.size { other != index and arrivals[other] == column },
+  }
+}
+
+spec fn is_fair(standings: [Standing?]) -> Bool {
+  every i in 0..standings.size {
+    if standings[i] is some(mine) {
+      // An earlier bow always has the better place, and bows in one column have the same place.
+      (every j in 0..standings.size {
+        if standings[j] is some(theirs) {
+          (mine.place < theirs.place) == (mine.column < theirs.column)
+        }
+      })
+        and mine.is_tied == any j in 0..standings.size {
+          j != i and standings[j] is some(theirs) and theirs.column == mine.column
+        }
+    }
+  }
+}
+
+fn rank(arrivals: [Int?]) -> List<Standing?> {
+  claim result.size == arrivals.size
+  claim every i in 0..arrivals.size { result[i]?.column == arrivals[i] }
+  claim is_fair(result)
+
+  List.filled_by(arrivals.size, index => standing(arrivals, index))
+}
+
+// Returns a standing for each of the race's boats, or none for one that doesn't finish.
+pub fn of_race(heat: Race) -> List<Standing?> {
+  claim result.size == heat.boats.size
+  claim every i in 0..heat.boats.size {
+    result[i]?.column == Track(heat.boats[i], heat.camera).arrival(track.last_column(heat.camera))
+  }
+
+  claim is_fair(result)
+
+  last = track.last_column(heat.camera)
+  rank(heat.boats.map(boat => Track(boat, heat.camera).arrival(last)))
+}
