@@ -20,6 +20,21 @@ pub data Camera {
   seconds: Seconds = 60,    // how long it runs
 }
 
+pub type HullLength = Decimal(3) where 1.5 <= it <= 15
+pub type Beam = Decimal(3) where 0.3 <= it <= 1.2
+pub type DeckHeight = Decimal(3) where 0.15 <= it <= 0.5
+
+// The bow seen from the side: upright, overhanging or blunt.
+pub type Nose = plumb | raked | round
+
+// The defaults are a sprint kayak's, in meters.
+pub data Hull {
+  length: HullLength = 5.2,
+  beam: Beam = 0.42,
+  height: DeckHeight = 0.24,  // above the water
+  nose: Nose = :plumb,
+}
+
 pub data SpeedPoint { at: Seconds, speed: Speed }
 
 pub type Speeds = List<SpeedPoint>
@@ -31,6 +46,7 @@ pub data Boat {
   name: Label = "",
   start: StartDistance,  // meters from the bow to the line when the clock starts
   speeds: Speeds,
+  hull: Hull = Hull {},
 }
 
 pub type Boats = List<Boat>
