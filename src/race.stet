@@ -23,6 +23,7 @@ pub data Camera {
 pub type HullLength = Decimal(3) where 1.5 <= it <= 15
 pub type Beam = Decimal(3) where 0.3 <= it <= 1.2
 pub type DeckHeight = Decimal(3) where 0.15 <= it <= 0.5
+pub type Paddlers = Int where 1 <= it <= 4
 
 // The bow seen from the side: upright, overhanging or blunt.
 pub type Nose = plumb | raked | round
@@ -33,11 +34,21 @@ pub data Hull {
   beam: Beam = 0.42,
   height: DeckHeight = 0.24,  // above the water
   nose: Nose = :plumb,
-}
+  paddlers: Paddlers = 1,
+} where length.units >= 400 + 1100 * paddlers, "needs 0.4 m of length, and 1.1 m for each paddler"
 
 pub data SpeedPoint { at: Seconds, speed: Speed }
 
 pub type Speeds = List<SpeedPoint>
+  where it.size > 0 and every i in 1..it.size { it[i - 1].at < it[i].at },
+    "must have at least one entry, with each later than the one before"
+
+pub type StrokeRate = Int where 0 <= it <= 300
+pub type Phase = Decimal(3) where 0 <= it <= 1
+
+pub data RhythmPoint { at: Seconds, strokes_per_minute: StrokeRate }
+
+pub type Rhythm = List<RhythmPoint>
   where it.size > 0 and every i in 1..it.size { it[i - 1].at < it[i].at },
     "must have at least one entry, with each later than the one before"
 
@@ -47,6 +58,8 @@ pub data Boat {
   start: StartDistance,  // meters from the bow to the line when the clock starts
   speeds: Speeds,
   hull: Hull = Hull {},
+  rhythm: Rhythm = [RhythmPoint { at: 0, strokes_per_minute: 110 }],
+  phase: Phase = 0,  // how far through a pair of strokes the crew is when the clock starts
 }
 
 pub type Boats = List<Boat>

@@ -38,3 +38,9 @@ test "a name can't move the terminal's cursor" {
 test "a misspelled field is refused" {
   expect problem(with_boats("\{\"lane\":1,\"nmae\":\"Ada\",{steady}}")).contains("isn't allowed")
 }
+
+test "a hull needs room for its crew" {
+  boat = "\{\"lane\":1,{steady},\"hull\":\{\"paddlers\":4,\"length\":"
+  expect problem(with_boats(boat + "4.799}}")).contains("1.1 m for each paddler")
+  expect problem(with_boats(boat + "4.8}}")) == "none"
+}

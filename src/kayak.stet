@@ -1,0 +1,66 @@
+// A boat with its crew, moving down its lane.
+import vectors { vec3 }
+import ./hull
+import ./paddler { Part }
+import ./race { Boat, Camera, Hull, Lane }
+import ./ramp { Point, Ramp }
+import ./shape { Shape }
+import ./track { Track }
+
+const seat_spacing = 1.1
+
+pub type Kayak {
+  pub readonly lane: Lane,
+  pub readonly lane_center: F64,
+  hull: Hull,
+  track: Track,
+  strokes: Ramp,
+  phase: F64,
+  ticks_per_column: Int,
+}
+
+pub fn Kayak.new(boat: Boat, camera: Camera, lane_center: F64) -> Kayak {
+  rates =
+    boat.rhythm.map(point => Point { tick: track.ticks(point.at), rate: point.strokes_per_minute })
+  Kayak {
+    lane: boat.lane,
+    lane_center,
+    hull: boat.hull,
+    track: Track(boat, camera),
+    strokes: Ramp(rates),
+    phase: F64(boat.phase),
+    ticks_per_column: track.ticks_per_column(camera),
+  }
+}
+
+// Returns the meters by which the bow is past the line. Its sign is exactly that of the track's own
+// number, so the hull is drawn from the very column in which the boat is timed.
+fn Kayak.bow(self, column: Int) -> F64 { F64(@track.bow(column)) / F64(track.units_per_meter) }
+
+// Returns how far a seat is behind the bow. The crew sits just behind the middle of the boat.
+fn Kayak.seat(self, index: Int) -> F64 {
+  0.52 * F64(@hull.length) + seat_spacing * (F64(index) - F64(@hull.paddlers - 1) / 2.0)
+}
+
+fn Kayak.cycles(self, column: Int) -> F64 {
+  strokes = F64(@strokes.total(column * @ticks_per_column)) / F64(60 * ramp.ticks_per_second)
+  (@phase + strokes / 2.0).floor_mod(1.0)
+}
+
+pub fn Kayak.hull_slice(self, column: Int) -> Shape? {
+  hull.slice(@hull, @lane_center, @bow(column))
+}
+
+// Returns the parts that are on the finish line in this column.
+pub fn Kayak.parts_on_line(self, column: Int) -> List<Part> {
+  var parts = List<Part>()
+  if @hull_slice(column) is some(slice) { parts.push(Part { shape: slice, material: :hull }) }
+  bow = @bow(column)
+  for index in 0..@hull.paddlers {
+    seat = vec3(bow - @seat(index), @lane_center, F64(@hull.height))
+    if seat.x.abs() <= paddler.reach.x { paddler.add_parts(edit parts, seat, @cycles(column)) }
+  }
+
+  parts.retain(part => part.shape.bounds().is_on_line())
+  parts
+}
