@@ -51,6 +51,13 @@ pub fn Kayak.hull_slice(self, column: Int) -> Shape? {
   hull.slice(@hull, @lane_center, @bow(column))
 }
 
+// Whether the boat is moving, with its hull or the sweep of a paddle across the line.
+pub fn Kayak.is_passing(self, column: Int) -> Bool {
+  front = min(@seat(0) - paddler.reach.x, 0.0)
+  back = max(@seat(@hull.paddlers - 1) + paddler.reach.x, F64(@hull.length))
+  front <= @bow(column) <= back and @track.bow(column) != @track.bow(column + 1)
+}
+
 // Returns the parts that are on the finish line in this column.
 pub fn Kayak.parts_on_line(self, column: Int) -> List<Part> {
   var parts = List<Part>()

@@ -7,6 +7,12 @@ pub type Seconds = Decimal(3) where 0 <= it <= 3600
 pub type Speed = Decimal(3) where -20 <= it <= 20  // meters a second, and negative is backward
 pub type StartDistance = Decimal(3) where 0.001 <= it <= 20_000
 pub type ColumnMs = Decimal(1) where 0.1 <= it <= 20
+pub type CameraDistance = Decimal(3) where 2 <= it <= 500
+pub type CameraHeight = Decimal(3) where 0.5 <= it <= 100
+pub type Rows = Int where 100 <= it <= 2000
+
+// Every paddle stays in its own lane, so a lower lane is always nearer to the camera.
+pub type LaneWidth = Decimal(3) where 2 <= it <= 20
 
 pub type Label = Text where is_label(it), "must be one line of at most 60 characters"
 
@@ -16,8 +22,11 @@ fn is_label(text: Str) -> Bool {
 }
 
 pub data Camera {
-  column_ms: ColumnMs = 1,  // the time from one column of the picture to the next
-  seconds: Seconds = 60,    // how long it runs
+  column_ms: ColumnMs = 1,        // the time from one column of the picture to the next
+  seconds: Seconds = 60,          // how long it runs
+  distance: CameraDistance = 40,  // meters to the near edge of lane 1
+  height: CameraHeight = 10,      // meters above the water
+  rows: Rows = 800,
 }
 
 pub type HullLength = Decimal(3) where 1.5 <= it <= 15
@@ -72,7 +81,12 @@ fn has_distinct_lanes(boats: [Boat]) -> Bool {
   }
 }
 
-pub data Race { title: Label = "Photo finish", camera: Camera = Camera {}, boats: Boats }
+pub data Race {
+  title: Label = "Photo finish",
+  camera: Camera = Camera {},
+  lane_width: LaneWidth = 3,
+  boats: Boats,
+}
 
 Race is Json
 

@@ -1,0 +1,94 @@
+// What the camera sees: its rays fan out over the finish line, one above another.
+import ./kayak { Kayak }
+import ./paddler { Part }
+import ./race { Camera, Lane, Race }
+import ./shape { Hit, Ray, Shape }
+
+// Each pixel is the average of this many rays.
+pub const rays_per_row = 3
+
+// The picture takes in these heights in every lane that has a boat. It goes below the water for the
+// reflections.
+const lowest = -0.8
+const highest = 2.0
+
+pub type Scene {
+  pub readonly kayaks: List<Kayak>,
+  pub readonly camera: Camera,
+  pub readonly lane_width: F64,
+  top_slope: F64,
+  slope_per_row: F64,
+}
+
+// The kayaks are in the same order as the race's boats.
+pub fn Scene.new(heat: Race) -> Scene {
+  lane_width = F64(heat.lane_width)
+  kayaks = heat.boats.map(boat => {
+    Kayak(boat, heat.camera, F64(heat.camera.distance) + (F64(boat.lane) - 0.5) * lane_width)
+  })
+
+  var top_slope = -F64.infinity(), bottom_slope = F64.infinity()
+  eye_height = F64(heat.camera.height)
+  for each_kayak in kayaks {
+    for y in [each_kayak.lane_center - paddler.reach.y, each_kayak.lane_center + paddler.reach.y] {
+      top_slope = max(top_slope, (highest - eye_height) / y)
+      bottom_slope = min(bottom_slope, (lowest - eye_height) / y)
+    }
+  }
+
+  slope_per_row = (top_slope - bottom_slope) / F64(heat.camera.rows)
+  Scene { kayaks, camera: heat.camera, lane_width, top_slope, slope_per_row }
+}
+
+// Row 0 is the top of the picture.
+pub fn Scene.rays(self, row: Int) -> [Ray; rays_per_row] {
+  var rays = [Ray { eye_height: F64(@camera.height), slope: 0.0 }; rays_per_row]
+  for index, edit ray in rays {
+    ray.slope = @top_slope - (F64(row) + (F64(index) + 0.5) / F64(rays_per_row)) * @slope_per_row
+  }
+
+  rays
+}
+
+// Returns how far down the picture a point on the finish line is, in rows.
+pub fn Scene.row_of(self, y: F64, z: F64) -> F64 {
+  (@top_slope - (z - F64(@camera.height)) / y) / @slope_per_row
+}
+
+pub data Seen { lane: Lane, part: Part, hit: Hit }
+
+// A part, with the range of slopes outside which no ray can hit it.
+data Target { lane: Lane, part: Part, slopes: (F64, F64) }
+
+// All that's on the line in one column, as seen from one height.
+pub type View { targets: List<Target> }
+
+fn Scene.view_from(self, column: Int, eye_height: F64) -> View {
+  var targets = List<Target>()
+  for each_kayak in @kayaks {
+    for part in each_kayak.parts_on_line(column) {
+      targets.push(Target {
+        lane: each_kayak.lane,
+        part,
+        slopes: part.shape.bounds().slopes(eye_height),
+      })
+    }
+  }
+
+  View { targets }
+}
+
+pub fn Scene.view(self, column: Int) -> View { @view_from(column, F64(@camera.height)) }
+
+// Returns the first thing that a ray hits. The ray has to start at the view's height.
+pub fn View.cast(self, ray: Ray) -> Seen? {
+  var nearest: Seen? = none
+  for target in @targets {
+    if not (target.slopes.0 <= ray.slope <= target.slopes.1) { continue }
+    hit = target.part.shape.hit(ray) else continue
+    if nearest is some(seen) and seen.hit.depth <= hit.depth { continue }
+    nearest = Seen { lane: target.lane, part: target.part, hit }
+  }
+
+  nearest
+}
