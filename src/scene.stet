@@ -80,6 +80,9 @@ fn Scene.view_from(self, column: Int, eye_height: F64) -> View {
 
 pub fn Scene.view(self, column: Int) -> View { @view_from(column, F64(@camera.height)) }
 
+// A ray that bounces off the water seems to come from a camera that's as far under it.
+pub fn Scene.reflection(self, column: Int) -> View { @view_from(column, -F64(@camera.height)) }
+
 // Returns the first thing that a ray hits. The ray has to start at the view's height.
 pub fn View.cast(self, ray: Ray) -> Seen? {
   var nearest: Seen? = none

@@ -13,10 +13,13 @@ pub fn ticks_per_column(camera: Camera) -> Int { camera.column_ms.units }
 
 pub fn last_column(camera: Camera) -> Int { ticks(camera.seconds) / ticks_per_column(camera) }
 
+pub fn seconds_at(camera: Camera, column: Int) -> F64 {
+  F64(column * ticks_per_column(camera)) / F64(ticks_per_second)
+}
+
 // Returns a column's time in seconds, with as many places as the camera resolves.
 pub fn clock_text(camera: Camera, column: Int) -> Text {
-  seconds = F64(column * ticks_per_column(camera)) / F64(ticks_per_second)
-  seconds.to_fixed(if ticks_per_column(camera) % 10 == 0 { 3 } else { 4 })
+  seconds_at(camera, column).to_fixed(if ticks_per_column(camera) % 10 == 0 { 3 } else { 4 })
 }
 
 pub fn travel(speeds: Speeds) -> Ramp {
