@@ -1,8 +1,8 @@
 // These tests run the real main on a simulated machine.
-import server/scenarios { CommandResult, run_command }
+import server/scenarios { CommandResult, read_file, run_command, write_file }
 
 const duel = `
-  {"title":"Duel","boats":[
+  {"title":"Duel","camera":{"rows":100,"column_ms":2,"seconds":3},"boats":[
   {"lane":1,"name":"Ada","start":5,"speeds":[{"at":0,"speed":5}]},
   {"lane":2,"name":"Bo","start":4.99,"speeds":[{"at":0,"speed":5}]}]}
   `
@@ -11,18 +11,26 @@ fn with_tool(scene: fn()) {
   scenarios.run(main, autostart: false, files: [("duel.json", duel)], scene)
 }
 
-test "a race is read" with scenarios {
+test "a race is drawn" with scenarios {
   with_tool(() => {
-    expect run_command("duel.json") == CommandResult { stdout: "Duel\n" }
+    expect run_command("draw duel.json -o heat") == CommandResult {}
+    expect read_file("heat/practice.svg") is some(page) and page.contains("Practice:</tspan> Duel")
   })
 }
 
 test "a bad race file is refused, with the place of the mistake" with scenarios {
   with_tool(() => {
-    scenarios.write_file("bad.json", duel.replace(`"lane":2`, `"lane":0`))
-    expect run_command("bad.json")
+    write_file("bad.json", duel.replace(`"lane":2`, `"lane":0`))
+    expect run_command("draw bad.json -o heat")
       == CommandResult { exit_code: 2, stderr: "photofinish: \"boats[1].lane\": must be 1 to 20\n" }
-    expect run_command("x")
+    expect run_command("draw x -o heat")
       == CommandResult { exit_code: 2, stderr: "photofinish: \"x\": no such file or folder\n" }
+  })
+}
+
+test "a folder that can't be made is reported" with scenarios {
+  with_tool(() => {
+    result = run_command("draw duel.json -o duel.json/heat")
+    expect result.exit_code == 3 and result.stderr.contains("duel.json")
   })
 }

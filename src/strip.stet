@@ -60,7 +60,7 @@ fn Exposure.color(self, world: Scene, ray: Ray) -> Rgb {
   mirrored = @reflection.cast(bounced) else return surface
 
   // A reflection is kept faint, so that nobody takes it for a bow.
-  strength = (0.06 + 0.14 * ripple) / F32(1.0 + 4.0 * bounced.at(mirrored.hit.depth).z)
+  strength = (0.03 + 0.11 * ripple) / F32(1.0 + 4.0 * bounced.at(mirrored.hit.depth).z)
   (surface * 0.7).mix(lit(mirrored), strength)
 }
 
