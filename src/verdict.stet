@@ -1,0 +1,110 @@
+// The answer to a race: each boat's place, and whether the picture alone can settle it.
+import ./film { Film }
+import ./kayak { Kayak }
+import ./race { Label, Lane, Race }
+import ./scene { Scene }
+import ./sight { Sight }
+import ./standings { Standing }
+
+pub data Finish {
+  lane: Lane,
+  name: Label,
+  standing: Standing,
+  sight: Sight,
+  early_paddle: Int?,  // the column in which a paddle reached the line, if that was before the bow
+}
+
+// Whether another boat's hidden bow leaves it open which of the two came first.
+fn Finish.casts_doubt_on(self, other: Finish) -> Bool {
+  @lane != other.lane and @sight.window.is_hidden() and @sight.window.has(other.standing.column)
+}
+
+pub data Verdict {
+  film: Film,
+  finishes: List<Finish?>,  // one for each of the race's boats
+}
+
+// Returns the finishers by place, and by lane within a tie.
+pub fn Verdict.in_order(self) -> List<Finish> {
+  @finishes.filter_map(finish => finish).sorted_by(finish => (finish.standing.place, finish.lane))
+}
+
+// Returns the lanes of the hidden bows that may have arrived before, with or after this one.
+pub fn Verdict.hidden_rivals(self, finish: Finish) -> List<Lane> {
+  @in_order().filter(other => other.casts_doubt_on(finish)).map(other => other.lane).sorted()
+}
+
+pub fn Verdict.is_settled(self, finish: Finish) -> Bool {
+  claim if finish.sight.window.is_hidden() { not result }
+
+  // Wherever in its window each other bow really arrived, this boat would have the same place.
+  claim if result {
+    every entry in @finishes {
+      if entry is some(other)
+          and other.lane != finish.lane
+          and other.sight.window.has(other.standing.column) {
+        every column in other.sight.window.earliest..=other.sight.window.latest {
+          (column < finish.standing.column) == (other.standing.column < finish.standing.column)
+            and (column > finish.standing.column)
+              == (other.standing.column > finish.standing.column)
+        }
+      }
+    }
+  }
+
+  // When no bow is hidden, every place is settled.
+  claim result
+    or finish.sight.window.is_hidden()
+    or any entry in @finishes { entry is some(other) and other.sight.window.is_hidden() }
+
+  not finish.sight.window.is_hidden()
+    and not @finishes.any(entry => entry is some(other) and other.casts_doubt_on(finish))
+}
+
+fn early_paddle(boat: Kayak, film: Film, arrival: Int) -> Int? {
+  for column in film.first..arrival {
+    if boat.parts_on_line(column).any(part => part.is_paddle()) { return column }
+  }
+
+  none
+}
+
+pub fn judge(heat: Race) -> Verdict {
+  claim if succeeds { result.finishes.size == heat.boats.size }
+
+  // What's hidden, and where the paddles are, make no difference to the standings.
+  claim if succeeds {
+    every i in 0..heat.boats.size { result.finishes[i]?.standing == standings.of_race(heat)[i] }
+  }
+
+  claim if succeeds {
+    every i in 0..heat.boats.size {
+      if result.finishes[i] is some(finish) {
+        finish.lane == heat.boats[i].lane
+          and finish.sight.window.has(finish.standing.column)
+          and result.film.first <= finish.standing.column <= result.film.last
+      }
+    }
+  }
+
+  world = Scene(heat)
+  results = standings.of_race(heat)
+  frame = film.frame(world, results.filter_map(standing => standing?.column))
+  var finishes = List<Finish?>()
+  for i, entry in results {
+    standing = entry else {
+      finishes.push(none)
+      continue
+    }
+
+    finishes.push(Finish {
+      lane: heat.boats[i].lane,
+      name: heat.boats[i].name,
+      standing,
+      sight: sight.of_bow(world, frame, world.kayaks[i], standing.column),
+      early_paddle: early_paddle(world.kayaks[i], frame, standing.column),
+    })
+  }
+
+  Verdict { film: frame, finishes }
+}

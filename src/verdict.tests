@@ -1,0 +1,52 @@
+import ./race { Boat, Camera, Hull, Rhythm }
+import ./samples { race_of, steady }
+
+fn summary(heat: Race) -> Text {
+  verdict = judge(heat)
+  verdict.in_order()
+    .map(finish => {
+      "{finish.standing.place}:{finish.lane}{if verdict.is_settled(finish) { "" } else { "?" }}"
+    })
+    .join(" ")
+}
+
+// Lane 1's paddler is on the line as lane 2 arrives, in column 1000.
+fn with_hidden_bow(third: Boat) -> Race {
+  race_of([steady(1, 2.32), steady(2, 5), third], Camera { height: 6, rows: 400, seconds: 5 })
+}
+
+test "a hidden bow keeps its true place, which the picture can't settle" {
+  expect summary(with_hidden_bow(steady(6, 6))) == "1:1 2:2? 3:6"
+}
+
+test "a bow in plain view is unsettled if a hidden one may be on either side of it" {
+  expect summary(with_hidden_bow(steady(6, 5.01))) == "1:1 2:2? 3:6?"
+  expect summary(with_hidden_bow(steady(6, 5))) == "1:1 2:2? 2:6?"
+  expect summary(with_hidden_bow(steady(6, 4.99))) == "1:1 2:6? 3:2?"
+}
+
+test "a tie in plain view is settled" {
+  expect summary(race_of([steady(3, 5), steady(1, 4.996), steady(2, 5.001)])) == "1:1 1:3 3:2"
+}
+
+test "a paddle that's first over the line wins nothing" {
+  short = Boat { ..steady(1, 2.002, speed: 2), hull: Hull { length: 1.8 }, phase: 0.2 }
+  heat = race_of([short, steady(4, 5)])
+  expect summary(heat) == "1:4 2:1"
+  expect judge(heat).in_order().map(finish => finish.early_paddle is some(column) and column < 1000)
+    == [false, true]
+}
+
+test "no rhythm changes a place" (rhythm: Rhythm, phase: race.Phase) {
+  short = Boat { ..steady(1, 2.002, speed: 2), hull: Hull { length: 1.5 }, rhythm, phase }
+  finishes = judge(race_of([short, steady(2, 5)])).finishes
+  expect finishes.map(finish => finish?.standing.place) == [2, 1]
+}
+
+test "any race is judged, or refused for a reason" (boats: List<Boat>, camera: Camera) {
+  var field: List<Boat> = [steady(1, 1)]
+  for boat in boats.first_items(3) { field.push(Boat { ..boat, lane: field.size + 1 }) }
+  short_run = Camera { ..camera, seconds: min(camera.seconds, 2) }
+  verdict = judge(race_of(field, short_run)) catch _ { return }
+  expect verdict.finishes.size == field.size
+}
