@@ -5,8 +5,10 @@ import ./film
 import ./race { Race }
 import ./scene { Scene }
 import ./sheet { Sheet }
-import ./standings
+import ./sight
 import ./strip
+import ./verdict
+import ./wording
 
 // Makes finish-line pictures of kayak races, for trainee judges to practice on.
 type Command =
@@ -14,10 +16,11 @@ type Command =
 
 data Output {
   out: cli.File,  // the folder to save the pictures in
+  quiet: Bool,    // don't print the answer
 }
 
 Command is cli.Cli
-Output is cli.Cli { out as "-o --out FOLDER" }
+Output is cli.Cli { out as "-o --out FOLDER", quiet as "-q --quiet" }
 
 type Failure = bad_race(Text) | not_saved(Text)
 
@@ -25,22 +28,30 @@ fn read_race(path: Path) -> Race {
   race.parse(io.read(path)) catch e { fail Failure.bad_race("{e}") }
 }
 
-fn draw(heat: Race, folder: Path) {
-  world = Scene(heat)
-  arrivals = standings.of_race(heat).filter_map(standing => standing?.column)
-  frame = film.frame(world, arrivals) catch e { fail Failure.bad_race(e.message()) }
-  page = Sheet(heat.title, world, strip.develop(world, frame))
-  {
-    io.make_folders(folder)
-    io.save("{folder}/practice.svg", page.practice())
-  } catch e {
-    fail Failure.not_saved("{e}")
+fn draw(heat: Race, output: Output) {
+  answer = verdict.judge(heat) catch e {
+    fail Failure.bad_race(match e {
+      film.Unframed(reason) => reason.message()
+      sight.TooSmall(bow) => bow.message()
+    })
   }
+
+  world = Scene(heat)
+  page = Sheet(heat.title, world, strip.develop(world, answer.film))
+  save(output.out.path(), page.practice()) catch e { fail Failure.not_saved("{e}") }
+  if not output.quiet {
+    io.write_stdout(wording.report(heat, answer)) catch e { fail Failure.not_saved("{e}") }
+  }
+}
+
+fn save(folder: Path, practice: Str) {
+  io.make_folders(folder)
+  io.save("{folder}/practice.svg", practice)
 }
 
 fn run(command: Command) {
   match command {
-    :draw(file, output) => draw(read_race(file.path()), output.out.path())
+    :draw(file, output) => draw(read_race(file.path()), output)
   }
 }
 

@@ -13,7 +13,11 @@ fn with_tool(scene: fn()) {
 
 test "a race is drawn" with scenarios {
   with_tool(() => {
-    expect run_command("draw duel.json -o heat") == CommandResult {}
+    expect run_command("draw duel.json -o heat") == CommandResult {
+      stdout: "Duel\n1st    lane 2    0.998 s  Bo\n2nd    lane 1    1.000 s  Ada\n",
+    }
+
+    expect run_command("draw duel.json -o heat --quiet") == CommandResult {}
     expect read_file("heat/practice.svg") is some(page) and page.contains("Practice:</tspan> Duel")
   })
 }
@@ -32,5 +36,22 @@ test "a folder that can't be made is reported" with scenarios {
   with_tool(() => {
     result = run_command("draw duel.json -o duel.json/heat")
     expect result.exit_code == 3 and result.stderr.contains("duel.json")
+  })
+}
+
+test "a race that can't be pictured is refused, and nothing is saved" with scenarios {
+  (from, to, message) = each(
+    (`"seconds":3`, `"seconds":0.5`, "no bow reaches the line while the camera runs"),
+    (
+      `"lane":2`,
+      `"lane":20`,
+      "the bow in lane 20 is smaller than a pixel: give the camera more rows, or more distance",
+    ),
+  )
+  with_tool(() => {
+    write_file("bad.json", duel.replace(from, to).replace(`"rows"`, `"distance":2,"rows"`))
+    expect run_command("draw bad.json -o heat")
+      == CommandResult { exit_code: 2, stderr: "photofinish: {message}\n" }
+    expect read_file("heat/practice.svg") is none
   })
 }

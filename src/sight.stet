@@ -67,6 +67,10 @@ pub data Sight {
 // The bow doesn't fill a pixel, so the picture would show it late.
 pub data TooSmall { lane: Lane }
 
+pub fn TooSmall.message(self) -> Text {
+  "the bow in lane {@lane} is smaller than a pixel: give the camera more rows, or more distance"
+}
+
 pub fn of_bow(world: Scene, film: Film, boat: Kayak, arrival: Int) -> Sight {
   claim if succeeds { result.window.has(arrival) }
 

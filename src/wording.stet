@@ -1,0 +1,97 @@
+// The answer in words, for the terminal and for the answer sheet.
+import ./race { Boat, Camera, Label, Lane, Race }
+import ./track
+import ./verdict { Finish, Verdict }
+
+pub const cannot_settle = "The picture alone cannot settle this place."
+
+fn ordinal(place: Int) -> Text {
+  suffix = match place {
+    1 => "st"
+    2 => "nd"
+    3 => "rd"
+    else => "th"  // There are at most 20 lanes, so there's no 21st.
+  }
+
+  "{place}{suffix}"
+}
+
+// Such as "1st", "=2nd" for a tie, or "4th?" if the picture can't settle it.
+pub fn place(answer: Verdict, finish: Finish) -> Text {
+  tie = if finish.standing.is_tied { "=" } else { "" }
+  doubt = if answer.is_settled(finish) { "" } else { "?" }
+  "{tie}{ordinal(finish.standing.place)}{doubt}"
+}
+
+fn lanes_text(lanes: [Lane]) -> Text {
+  last = lanes.last() else panic("a remark is only made about some lane")
+  others = lanes[..lanes.size - 1].map(lane => "{lane}").join(", ")
+  if others.is_empty() { "lane {last}" } else { "lanes {others} and {last}" }
+}
+
+pub fn time(camera: Camera, column: Int) -> Text { "{track.clock_text(camera, column)} s" }
+
+fn hidden_remark(answer: Verdict, camera: Camera, finish: Finish) -> Text {
+  others = finish.sight.hidden_by.filter(lane => lane != finish.lane)
+  cover = if others.is_empty() { "its own paddle" } else { lanes_text(others) }
+  window = finish.sight.window
+  until = if window.latest > answer.film.last { "on" } else { "to {time(camera, window.latest)}" }
+  "The bow is hidden behind {cover}, and could have arrived from {time(camera, window.earliest)} {until}."
+}
+
+pub fn remarks(answer: Verdict, camera: Camera, finish: Finish) -> List<Text> {
+  claim if finish.sight.window.is_hidden() { result.has(cannot_settle) }
+
+  var lines = List<Text>()
+  if finish.standing.is_tied {
+    level = answer.in_order().filter(other => other.standing.column == finish.standing.column)
+    partners = level.map(other => other.lane).filter(lane => lane != finish.lane)
+    lines.push("Tied with {lanes_text(partners)}, in the same column.")
+  }
+
+  if finish.early_paddle is some(column) {
+    lines.push("Its paddle reached the line at {time(camera, column)}, which doesn't count.")
+  }
+
+  if answer.is_settled(finish) { return lines }
+
+  lines.push(
+    if finish.sight.window.is_hidden() {
+      hidden_remark(answer, camera, finish)
+    } else {
+      "The bow is in view, but can't be put before or after what's hidden in {lanes_text(answer.hidden_rivals(finish))}."
+    }
+  )
+  lines.push(cannot_settle)
+  lines
+}
+
+// Returns the boats that never reach the line, by lane.
+pub fn unfinished(heat: Race, answer: Verdict) -> List<Boat> {
+  finishers = answer.in_order().map(finish => finish.lane)
+  heat.boats.filter(boat => not finishers.has(boat.lane)).sorted_by(boat => boat.lane)
+}
+
+pub fn unfinished_remark(camera: Camera) -> Text {
+  "The bow doesn't reach the line in the {camera.seconds.text().without_trailing_zeros()} s that the camera runs."
+}
+
+fn entry(standing: Str, lane: Lane, clock: Str, name: Label, notes: [Text]) -> Text {
+  heading = "{standing.pad_end(7)}lane {"{lane}".pad_end(3)}{clock.pad_start(9)}  {name}"
+  "{heading.trim_end()}\n" + notes.map(note => "       {note}\n").join("")
+}
+
+pub fn report(heat: Race, answer: Verdict) -> Text {
+  var text = "{heat.title}\n"
+  for finish in answer.in_order() {
+    clock = time(heat.camera, finish.standing.column)
+    notes = remarks(answer, heat.camera, finish)
+    text.add(entry(place(answer, finish), finish.lane, clock, finish.name, notes))
+  }
+
+  for boat in unfinished(heat, answer) {
+    text.add(entry("DNF", boat.lane, "", boat.name, [unfinished_remark(heat.camera)]))
+  }
+
+  text
+}

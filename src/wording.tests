@@ -1,0 +1,60 @@
+import ./race { Hull }
+import ./samples { race_of, steady }
+
+fn answer_to(heat: Race) -> Text { report(heat, verdict.judge(heat)) }
+
+test "ties, and a boat that doesn't finish" {
+  boats: List<Boat> = [steady(4, 5), steady(2, 99), steady(1, 5), steady(3, 5), steady(5, 5.001)]
+  expect answer_to(race_of(boats)) == """
+    Photo finish
+    =1st   lane 1    1.000 s
+           Tied with lanes 3 and 4, in the same column.
+    =1st   lane 3    1.000 s
+           Tied with lanes 1 and 4, in the same column.
+    =1st   lane 4    1.000 s
+           Tied with lanes 1 and 3, in the same column.
+    4th    lane 5    1.001 s
+    DNF    lane 2
+           The bow doesn't reach the line in the 5 s that the camera runs.
+
+    """
+}
+
+// The nearer paddler is 0.3 m thick, and so takes about 60 ms to pass.
+test "a hidden bow, and a bow in view that it leaves in doubt" {
+  boats: List<Boat> = [steady(1, 2.32), Boat { ..steady(2, 5), name: "Bo" }, steady(6, 5.01)]
+  expect answer_to(race_of(boats, Camera { height: 6, rows: 400, seconds: 5 })) == """
+    Photo finish
+    1st    lane 1    0.464 s
+    2nd?   lane 2    1.000 s  Bo
+           The bow is hidden behind lane 1, and could have arrived from 0.967 s to 1.026 s.
+           The picture alone cannot settle this place.
+    3rd?   lane 6    1.002 s
+           The bow is in view, but can't be put before or after what's hidden in lane 2.
+           The picture alone cannot settle this place.
+
+    """
+}
+
+test "a bow that's still hidden when the camera stops has no latest time" {
+  tall = Boat { ..steady(1, 4), hull: Hull { height: 0.4 } }
+  heat = race_of([tall, steady(2, 5)], Camera { ..samples.low_camera, seconds: 1 })
+  expect answer_to(heat).contains("could have arrived from 0.800 s on.")
+}
+
+test "a paddle that hides its own bow is named" {
+  var hidden = 0
+  for phase in 0..100 {
+    short = Boat {
+      ..steady(1, 2, speed: 2),
+      hull: Hull { length: 1.5, nose: :round },
+      phase: race.Phase.units(10 * phase),
+    }
+
+    answer = answer_to(race_of([short], Camera { height: 20, rows: 200, seconds: 2 }))
+    expect answer.contains("hidden behind its own paddle") == answer.contains(cannot_settle)
+    if answer.contains(cannot_settle) { hidden += 1 }
+  }
+
+  expect hidden > 0
+}
