@@ -1,6 +1,6 @@
 {
   "title": "Club final",
-  "camera": { "column_ms": 1, "height": 8 },
+  "camera": { "column_ms": 1, "height": 7 },
   "boats": [
     {
       "lane": 1, "name": "Ada", "start": 9.8,
@@ -8,9 +8,9 @@
       "rhythm": [{ "at": 0, "strokes_per_minute": 105 }, { "at": 2, "strokes_per_minute": 135 }]
     },
     {
-      "lane": 2, "name": "Bo", "start": 12.1,
+      "lane": 2, "name": "Bo", "start": 12.05,
       "speeds": [{ "at": 0, "speed": 4.8 }],
-      "hull": { "nose": "raked" }, "phase": 0.3
+      "phase": 0.3
     },
     {
       "lane": 3, "name": "Cleo and Dev", "start": 10.998,

@@ -1,6 +1,7 @@
 import cli
 import io
 import system
+import ./answer_sheet
 import ./film
 import ./race { Race }
 import ./scene { Scene }
@@ -38,15 +39,19 @@ fn draw(heat: Race, output: Output) {
 
   world = Scene(heat)
   page = Sheet(heat.title, world, strip.develop(world, answer.film))
-  save(output.out.path(), page.practice()) catch e { fail Failure.not_saved("{e}") }
+  marked = answer_sheet.page(page, heat, answer)
+  save(output.out.path(), page.practice(), marked) catch e { fail Failure.not_saved("{e}") }
   if not output.quiet {
     io.write_stdout(wording.report(heat, answer)) catch e { fail Failure.not_saved("{e}") }
   }
 }
 
-fn save(folder: Path, practice: Str) {
+// The old answer goes first, so that a run that's cut short can't leave it beside a new picture.
+fn save(folder: Path, practice: Str, answer: Str) {
   io.make_folders(folder)
+  io.remove("{folder}/answer.svg")
   io.save("{folder}/practice.svg", practice)
+  io.save("{folder}/answer.svg", answer)
 }
 
 fn run(command: Command) {

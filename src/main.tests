@@ -1,4 +1,6 @@
 // These tests run the real main on a simulated machine.
+import io
+import system { FakeDisk }
 import server/scenarios { CommandResult, read_file, run_command, write_file }
 
 const duel = `
@@ -19,6 +21,7 @@ test "a race is drawn" with scenarios {
 
     expect run_command("draw duel.json -o heat --quiet") == CommandResult {}
     expect read_file("heat/practice.svg") is some(page) and page.contains("Practice:</tspan> Duel")
+    expect read_file("heat/answer.svg") is some(page) and page.contains("Answer:</tspan> Duel")
   })
 }
 
@@ -54,4 +57,15 @@ test "a race that can't be pictured is refused, and nothing is saved" with scena
       == CommandResult { exit_code: 2, stderr: "photofinish: {message}\n" }
     expect read_file("heat/practice.svg") is none
   })
+}
+
+test "a power cut never leaves one race's answer beside another's picture"
+    with Fs, Disk, FileInfo, FileControl = FakeDisk.new() {
+  save("heat", "old", "old")
+  Disk.power_loss_after = each(0..20)
+  save("heat", "new", "new") catch io.Error(_) {}
+  Disk.restart(each(0..10))
+  if io.exists("heat/answer.svg") {
+    expect io.read("heat/answer.svg") == io.read("heat/practice.svg")
+  }
 }

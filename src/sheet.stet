@@ -114,7 +114,7 @@ fn Sheet.ruler(self) -> Text {
 
 // The box beside each lane's label is for its place.
 pub fn place_in_box(label: LaneLabel, words: Str) -> Text {
-  "<text x='{margin + 22}' y='{label.y + 5}' text-anchor='middle' font-weight='bold'>{words}</text>\n"
+  "<text x='{margin + 22}' y='{label.y + 5}' text-anchor='middle' font-size='12' font-weight='bold'>{words}</text>\n"
 }
 
 fn Sheet.gutter(self) -> Text {
@@ -150,9 +150,10 @@ fn Sheet.hairline(self) -> Text {
   svg + "</g>\n"
 }
 
+pub fn Sheet.width(self) -> Int { max(@x(@film.last + 1) + 2 * margin, min_width) }
+
 // Returns the whole file, with `marks` drawn over the photo.
-pub fn Sheet.page(self, kind: Str, advice: Str, marks: Str, height: Int) -> Text {
-  width = max(@x(@film.last + 1) + 2 * margin, min_width)
+pub fn Sheet.page(self, kind: Str, advice: Str, marks: Str, width: Int, height: Int) -> Text {
   """
     <svg xmlns='http://www.w3.org/2000/svg' width='{width}' height='{height}' viewBox='0 0 {width} {height}' font-family='Helvetica, Arial, sans-serif' font-size='14' fill='{ink}'>
     <style>.hairline path:hover \{ fill-opacity: 0.55; cursor: crosshair }</style>
@@ -169,5 +170,5 @@ pub fn Sheet.page(self, kind: Str, advice: Str, marks: Str, height: Int) -> Text
 
 pub fn Sheet.practice(self) -> Text {
   advice = "Place each boat by its bow, never its paddle. Bows in one column are tied. Write ? where the picture can't tell you."
-  @page("Practice", advice, "", @bottom())
+  @page("Practice", advice, "", @width(), @bottom())
 }

@@ -1,0 +1,150 @@
+// The answer: the same photo with each bow marked, and under it a card for each boat, in order.
+import ./race { Label, Lane, Race }
+import ./sheet { Sheet, escaped, faint_ink, ink, lane_fill, margin, photo_top }
+import ./verdict { Finish, Verdict }
+import ./wording
+
+const warning = "#b3261e"
+
+const tag_width = 58
+const tag_gap = 34
+
+// A close-up shows this much of the photo around a bow.
+const close_up_columns = 64
+const close_up_rows = 38
+const zoom = 3
+
+const card_height = close_up_rows * zoom + 16
+const card_text_left = close_up_columns * zoom + 18
+
+fn dashes(finish: Finish) -> Str {
+  if finish.sight.window.is_hidden() { " stroke-dasharray='5 4'" } else { "" }
+}
+
+// The line fills the last column before the bow, so that the bow just touches it.
+fn timing_line(page: Sheet, finish: Finish) -> Text {
+  x = F64(page.x(finish.standing.column)) - 0.5
+  "<path d='M{x} {photo_top}v{page.camera.rows}' stroke='{lane_fill(finish.lane)}' stroke-opacity='0.8'{dashes(finish)}/>\n"
+}
+
+// Frames the columns in which a hidden bow could have arrived.
+fn hidden_frame(page: Sheet, finish: Finish) -> Text {
+  window = finish.sight.window
+  if not window.is_hidden() { return "" }
+
+  width = min(window.latest, page.film.last) - window.earliest + 1
+  y = photo_top + finish.sight.row - 14
+  "<rect x='{page.x(window.earliest)}' y='{y}' width='{width}' height='28' fill='none' stroke='#fff' stroke-dasharray='3 2'/>\n"
+}
+
+fn tag(page: Sheet, answer: Verdict, finish: Finish) -> Text {
+  label =
+    page.labels.first_where(label => label.lane == finish.lane) else panic("every lane has one")
+  place = wording.place(answer, finish)
+  bow = page.x(finish.standing.column)
+
+  // It goes in front of the bow, unless the photo's edge is in the way.
+  in_front = page.x(finish.sight.window.earliest) - tag_gap - tag_width
+  left = if in_front >= page.x(page.film.first) { in_front } else { bow + tag_gap }
+  middle = left + tag_width / 2
+  """
+    <path d='M{middle} {label.y}L{bow - 1} {photo_top + finish.sight.row}' stroke='#fff'{dashes(finish)}/>
+    <rect x='{left}' y='{label.y - 11}' width='{tag_width}' height='22' rx='4' fill='{lane_fill(finish.lane)}' stroke='{ink}'/>
+    <text x='{middle}' y='{label.y + 5}' text-anchor='middle' font-weight='bold'>{place}</text>
+    {sheet.place_in_box(label, place)}
+    """
+}
+
+fn close_up(page: Sheet, finish: Finish) -> Text {
+  left = finish.standing.column - page.film.first - close_up_columns / 2
+  top = finish.sight.row - close_up_rows / 2
+  (width, height) = (close_up_columns * zoom, close_up_rows * zoom)
+  """
+    <svg width='{width}' height='{height}' viewBox='{left} {top} {close_up_columns} {close_up_rows}'><use href='#photo'/></svg>
+    <rect width='{width}' height='{height}' fill='none' stroke='{faint_ink}'/>
+    <path d='M{F64(width / 2) - 0.5} 0v{height}' stroke='#fff'{dashes(finish)}/>
+    """
+}
+
+data Card { place: Text, lane: Lane, time: Text, name: Label, remarks: List<Text>, close_up: Text }
+
+fn cards(page: Sheet, heat: Race, answer: Verdict) -> List<Card> {
+  finishers = answer.in_order().map(finish => Card {
+    place: wording.place(answer, finish),
+    lane: finish.lane,
+    time: wording.time(heat.camera, finish.standing.column),
+    name: finish.name,
+    remarks: wording.remarks(answer, heat.camera, finish),
+    close_up: close_up(page, finish),
+  })
+
+  finishers + wording.unfinished(heat, answer).map(boat => Card {
+    place: "DNF",
+    lane: boat.lane,
+    time: "",
+    name: boat.name,
+    remarks: [wording.unfinished_remark(heat.camera)],
+    close_up: "",
+  })
+}
+
+// The viewer chooses the font, so this allows for a wide one.
+fn Card.width(self) -> Int {
+  longest_remark = @remarks.map(remark => remark.size).max() else 0
+  card_text_left + max(230 + 12 * @name.char_count(), 15 * longest_remark / 2) + margin
+}
+
+fn Card.svg(self, x: Int, y: Int) -> Text {
+  var svg = """
+    <g transform='translate({x} {y})'>
+    {@close_up}
+    <text x='{card_text_left}' y='22' font-size='20' font-weight='bold'>{@place}</text>
+    {sheet.lane_chip(@lane, card_text_left + 80, 15)}<text x='{card_text_left + 122}' y='21' font-size='16'>{@time}</text>
+    <text x='{card_text_left + 226}' y='21' font-size='16'>{escaped(@name)}</text>
+
+    """
+  for index, remark in @remarks {
+    style = if remark == wording.cannot_settle {
+      " font-weight='bold' fill='{warning}'"
+    } else {
+      ""
+    }
+
+    svg.add("<text x='{card_text_left}' y='{47 + 19 * index}'{style}>{remark}</text>\n")
+  }
+
+  svg + "</g>\n"
+}
+
+pub fn page(base: Sheet, heat: Race, answer: Verdict) -> Text {
+  finishers = answer.in_order()
+  var marks = ""
+  for finish in finishers {
+    marks.add(timing_line(base, finish) + hidden_frame(base, finish))
+  }
+
+  for finish in finishers { marks.add(tag(base, answer, finish)) }
+  for label in base.labels {
+    if not finishers.any(finish => finish.lane == label.lane) {
+      marks.add(sheet.place_in_box(label, "DNF"))
+    }
+  }
+
+  // The cards go down the page, in two columns if there's room.
+  deck = cards(base, heat, answer)
+  card_width = deck.map(card => card.width()).max() else panic("a race has a boat")
+  width = max(base.width(), margin + card_width)
+  per_column = if margin + 2 * card_width <= width { deck.size.ceil_div(2) } else { deck.size }
+  top = base.bottom() + 34
+  marks.add(
+    "<text x='{margin}' y='{top - 14}' font-size='18' font-weight='bold'>Finishing order</text>\n"
+  )
+  for index, card in deck {
+    marks.add(
+      card.svg(margin + index / per_column * card_width, top + index % per_column * card_height)
+    )
+  }
+
+  advice = "A line touches each bow, and is dashed if the bow is hidden. = marks a tie, and ? a place that the picture can't settle."
+  base.page("Answer", advice, marks, width, top + per_column * card_height + margin / 2)
+}

@@ -1,0 +1,44 @@
+import ./race { Boat, Camera }
+import ./samples { race_of, steady }
+import ./scene { Scene }
+import ./strip
+
+// Returns the practice picture and the answer.
+fn pages(take boats: List<Boat>) -> (Text, Text) {
+  heat = race_of(boats, Camera { column_ms: 10, height: 6, rows: 200, seconds: 3 })
+  answer = verdict.judge(heat)
+  world = Scene(heat)
+  base = Sheet(heat.title, world, strip.develop(world, answer.film))
+  (base.practice(), page(base, heat, answer))
+}
+
+test "a line touches the front of a bow, and is dashed if the bow is hidden" {
+  // The photo starts with column 0, at 136 on the page. The bows arrive in columns 47 and 100.
+  (_, answer) = pages([steady(1, 2.32), steady(2, 5)])
+  expect answer.contains("<path d='M182.5 100v200' stroke='#f2432f' stroke-opacity='0.8'/>")
+  expect answer.contains(
+    "<path d='M235.5 100v200' stroke='#ffd21f' stroke-opacity='0.8' stroke-dasharray"
+  )
+  expect answer.count(wording.cannot_settle) == 1
+}
+
+test "the cards are in finishing order, with names escaped" {
+  (_, answer) = pages([
+    Boat { ..steady(1, 99), name: "Last" },
+    Boat { ..steady(3, 5.1), name: "<Second>" },
+    Boat { ..steady(5, 5), name: "First" },
+  ])
+  positions = [">First<", ">&lt;Second&gt;<", ">Last<"].filter_map(name => answer.find_bytes(name))
+  expect positions.size == 3 and positions.is_sorted()
+}
+
+fn without_photo(svg: Str) -> List<Str> {
+  svg.lines().filter(line => not line.starts_with("<image"))
+}
+
+test "apart from the photo, the practice picture is the same whoever wins" {
+  (one_wins, _) = pages([steady(1, 5), steady(2, 5.1), steady(3, 5.1)])
+  (three_wins, _) = pages([steady(3, 5), steady(2, 5.05), steady(1, 5.1)])
+  expect one_wins != three_wins
+  expect without_photo(one_wins) == without_photo(three_wins)
+}
