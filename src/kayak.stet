@@ -9,6 +9,11 @@ import ./track { Track }
 
 const seat_spacing = 1.1
 
+// The crew sits just behind the middle of the boat.
+pub fn seat_behind_bow(build: Hull, index: Int) -> F64 {
+  0.52 * F64(build.length) + seat_spacing * (F64(index) - F64(build.paddlers - 1) / 2.0)
+}
+
 pub type Kayak {
   pub readonly lane: Lane,
   pub readonly lane_center: F64,
@@ -37,10 +42,7 @@ pub fn Kayak.new(boat: Boat, camera: Camera, lane_center: F64) -> Kayak {
 // number, so the hull is drawn from the very column in which the boat is timed.
 fn Kayak.bow(self, column: Int) -> F64 { F64(@track.bow(column)) / F64(track.units_per_meter) }
 
-// Returns how far a seat is behind the bow. The crew sits just behind the middle of the boat.
-fn Kayak.seat(self, index: Int) -> F64 {
-  0.52 * F64(@hull.length) + seat_spacing * (F64(index) - F64(@hull.paddlers - 1) / 2.0)
-}
+fn Kayak.seat(self, index: Int) -> F64 { seat_behind_bow(@hull, index) }
 
 fn Kayak.cycles(self, column: Int) -> F64 {
   strokes = F64(@strokes.total(column * @ticks_per_column)) / F64(60 * ramp.ticks_per_second)

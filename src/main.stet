@@ -5,6 +5,7 @@ import ./answer_sheet
 import ./film
 import ./race { Race }
 import ./scene { Scene }
+import ./seeded
 import ./sheet { Sheet }
 import ./sight
 import ./strip
@@ -13,7 +14,14 @@ import ./wording
 
 // Makes finish-line pictures of kayak races, for trainee judges to practice on.
 type Command =
-  | draw(race: cli.File, Output)  // draw the race in a JSON file
+  | draw(race: cli.File, Output)    // draw the race in a JSON file
+  | close(seed: Int, Wish, Output)  // draw a close race that's made from a seed
+  | invent(seed: Int, Wish)         // print that race as JSON, to edit and draw
+
+data Wish {
+  boats: seeded.FieldSize = 6,  // how many boats race
+  lesson: seeded.Lesson?,       // what makes it hard to judge, which the seed chooses otherwise
+}
 
 data Output {
   out: cli.File,  // the folder to save the pictures in
@@ -21,6 +29,7 @@ data Output {
 }
 
 Command is cli.Cli
+Wish is cli.Cli { lesson as "--lesson" }
 Output is cli.Cli { out as "-o --out FOLDER", quiet as "-q --quiet" }
 
 type Failure = bad_race(Text) | not_saved(Text)
@@ -41,9 +50,7 @@ fn draw(heat: Race, output: Output) {
   page = Sheet(heat.title, world, strip.develop(world, answer.film))
   marked = answer_sheet.page(page, heat, answer)
   save(output.out.path(), page.practice(), marked) catch e { fail Failure.not_saved("{e}") }
-  if not output.quiet {
-    io.write_stdout(wording.report(heat, answer)) catch e { fail Failure.not_saved("{e}") }
-  }
+  if not output.quiet { print(wording.report(heat, answer)) }
 }
 
 // The old answer goes first, so that a run that's cut short can't leave it beside a new picture.
@@ -54,9 +61,15 @@ fn save(folder: Path, practice: Str, answer: Str) {
   io.save("{folder}/answer.svg", answer)
 }
 
+fn print(text: Str) {
+  io.write_stdout(text) catch e { fail Failure.not_saved("{e}") }
+}
+
 fn run(command: Command) {
   match command {
     :draw(file, output) => draw(read_race(file.path()), output)
+    :close(seed, wish, output) => draw(seeded.invent(seed, wish.boats, wish.lesson), output)
+    :invent(seed, wish) => print(seeded.invent(seed, wish.boats, wish.lesson).to_file())
   }
 }
 

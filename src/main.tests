@@ -69,3 +69,15 @@ test "a power cut never leaves one race's answer beside another's picture"
     expect io.read("heat/answer.svg") == io.read("heat/practice.svg")
   }
 }
+
+test "a seed's race can be printed, and drawing that file gives the same pictures" with scenarios {
+  with_tool(() => {
+    write_file("seven.json", run_command("invent 7 --boats 3 --lesson tie").stdout)
+    from_seed = run_command("close 7 --boats 3 --lesson tie -o a")
+    expect from_seed.exit_code == 0 and from_seed.stdout.contains("=1st")
+    expect run_command("draw seven.json -o b") == from_seed
+    for name in ["practice.svg", "answer.svg"] {
+      expect read_file("a/{name}") is not none and read_file("a/{name}") == read_file("b/{name}")
+    }
+  })
+}

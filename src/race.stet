@@ -92,3 +92,5 @@ Race is Json
 
 // A misspelled field is an error, so that it can't quietly take its default.
 pub fn parse(source: [u8]) -> Race { json.decode_strict<Race>(source) }
+
+pub fn Race.to_file(self) -> Text { json.pretty(json.encode(self)) + "\n" }
