@@ -21,8 +21,9 @@ fn shaft_direction(cycles: F64) -> Vec {
 }
 
 fn blade(center: Vec, along: Vec) -> Shape {
-  // Its face is turned partly to the side, so that the camera never gets just its edge.
-  across = along.cross(vec3(0.8, 0.6, 0.0).cross(along)).cross(along).normalize_or_zero()
+  // The shaft never points straight across the boat, so the blade turns smoothly and never flips.
+  upright_edge = along.cross(vec3(0.0, 1.0, 0.0)).normalize_or_zero()
+  across = upright_edge * 0.8 + along.cross(upright_edge) * 0.6
   :ellipsoid(Ellipsoid { center, axes: [along * 0.25, across * 0.09, along.cross(across) * 0.02] })
 }
 

@@ -23,3 +23,16 @@ test "the blades take turns in the water, and are pulled backward through it" {
   expect before[1 - side].shape.bounds().low.z > 0.5
   expect after[side].shape.bounds().high.x < before[side].shape.bounds().high.x
 }
+
+fn blade_edge(cycles: F64) -> Vec {
+  :ellipsoid(face) =
+    blade(Vec.zero(), shaft_direction(cycles)) else panic("a blade is an ellipsoid")
+  face.axes[1]
+}
+
+// A sudden twist shows in the picture as a star on the blade.
+test "a blade turns smoothly" {
+  for step in 0..1000 {
+    expect (blade_edge(F64(step + 1) / 1000.0) - blade_edge(F64(step) / 1000.0)).length() < 0.002
+  }
+}
