@@ -42,6 +42,11 @@ fn rank(arrivals: [Int?]) -> List<Standing?> {
   List.filled_by(arrivals.size, index => standing(arrivals, index))
 }
 
+fn arrivals_in(heat: Race) -> List<Int?> {
+  last = track.last_column(heat.camera)
+  heat.boats.map(boat => Track(boat, heat.camera).arrival(last))
+}
+
 // Returns a standing for each of the race's boats, or none for one that doesn't finish.
 pub fn of_race(heat: Race) -> List<Standing?> {
   claim result.size == heat.boats.size
@@ -51,6 +56,21 @@ pub fn of_race(heat: Race) -> List<Standing?> {
 
   claim is_fair(result)
 
-  last = track.last_column(heat.camera)
-  rank(heat.boats.map(boat => Track(boat, heat.camera).arrival(last)))
+  rank(arrivals_in(heat))
+}
+
+// Two races with the same starts and speeds have the same result, whatever their paddles do.
+pub proof fn paddles_decide_nothing(a: Race, b: Race) {
+  require a.camera == b.camera and a.boats.size == b.boats.size
+  require every i in 0..a.boats.size {
+    a.boats[i].start == b.boats[i].start and a.boats[i].speeds == b.boats[i].speeds
+  }
+
+  claim if of_race(a) returns of_a {
+    if of_race(b) returns of_b { of_a == of_b }
+  }
+
+  prove if arrivals_in(a) returns in_a {
+    if arrivals_in(b) returns in_b { identical(in_a, in_b) }
+  }
 }
