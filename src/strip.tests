@@ -31,3 +31,10 @@ test "a camera at the height of the boats sees the sky above the horizon" {
   strip = develop(Scene(race_of([steady(1, 5)], samples.low_camera)), Film { first: 0, last: 0 })
   expect strip.pixel(0, 0) == 0xff_bd_b4_9d
 }
+
+test "a ray that just dips below the horizon finds water" {
+  world = Scene(race_of([steady(1, 5)], samples.low_camera))
+  exposure = Exposure { seconds: 3600.0, view: world.view(0), reflection: world.reflection(0) }
+  color = exposure.color(world, Ray { eye_height: 0.5, slope: each(-1e-4, -1e-18) })
+  expect 0.0 < color.r < color.b < 1.0
+}

@@ -1,0 +1,16 @@
+#!/bin/sh
+# Draws the largest picture that the limits allow: 20 lanes of four-seaters, 2,000 rows and almost
+# 30,000 columns. slow/longest.sh sets the two variables, to do so at the end of an hour.
+set -eu
+
+boats=
+for lane in $(seq 1 20); do
+  boats="$boats${boats:+,}{\"lane\":$lane,\"start\":${START_METERS:-1}.$((100 + 7 * lane)),
+    \"speeds\":[{\"at\":0,\"speed\":5.08}],\"hull\":{\"length\":15,\"paddlers\":4},\"phase\":0.$lane}"
+done
+camera="{\"column_ms\":0.1,\"seconds\":${CAMERA_SECONDS:-10},\"rows\":2000}"
+echo "{\"camera\":$camera,\"boats\":[$boats]}" > race.json
+
+"$PROGRAM" draw race.json --out heat > order
+[ "$(grep -c '^[=0-9].* lane ' order)" = 20 ]
+grep -q "<image id='photo' width='299[0-9][0-9]' height='2000'" heat/answer.svg
