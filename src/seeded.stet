@@ -3,7 +3,7 @@
 import random { Rng }
 import ./kayak
 import ./race { Boat, Camera, ColumnMs, Hull, Lane, Nose, Race, RhythmPoint, SpeedPoint }
-import ./track { Track }
+import ./track
 import ./verdict { Verdict }
 
 pub type FieldSize = Int where 3 <= it <= 9
@@ -80,7 +80,7 @@ fn entrant(edit rng: Rng, class: Class, lane: Lane, name: Str, arrival: Int) -> 
 fn paddler_column(boat: Boat, camera: Camera) -> Int {
   seat = (kayak.seat_behind_bow(boat.hull, 0) * 1000.0).to_int() else panic("a hull is short")
   set_back = Boat { ..boat, start: boat.start + race.StartDistance.units(seat) }
-  Track(set_back, camera).arrival(track.last_column(camera)) else panic("the boat never stops")
+  track.first_crossing(set_back, camera) else panic("the boat never stops")
 }
 
 fn propose(edit rng: Rng, seed: Int, size: FieldSize, lesson: Lesson) -> Race {

@@ -1,6 +1,6 @@
 // The finishing order, which depends on nothing but the columns in which the bows arrive.
 import ./race { Race }
-import ./track { Track }
+import ./track
 
 pub data Standing { column: Int, place: Int, is_tied: Bool }
 
@@ -43,15 +43,14 @@ fn rank(arrivals: [Int?]) -> List<Standing?> {
 }
 
 fn arrivals_in(heat: Race) -> List<Int?> {
-  last = track.last_column(heat.camera)
-  heat.boats.map(boat => Track(boat, heat.camera).arrival(last))
+  heat.boats.map(boat => track.first_crossing(boat, heat.camera))
 }
 
 // Returns a standing for each of the race's boats, or none for one that doesn't finish.
 pub fn of_race(heat: Race) -> List<Standing?> {
   claim result.size == heat.boats.size
-  claim every i in 0..heat.boats.size {
-    result[i]?.column == Track(heat.boats[i], heat.camera).arrival(track.last_column(heat.camera))
+  claim every i, boat in heat.boats {
+    track.is_first_crossing(boat, heat.camera, result[i]?.column)
   }
 
   claim is_fair(result)

@@ -2,7 +2,7 @@ import ./race { Seconds, Speed, SpeedPoint, StartDistance }
 
 fn arrival(start: StartDistance, speeds: [(Seconds, Speed)], camera: Camera = Camera {}) -> Int? {
   boat = Boat { lane: 1, start, speeds: speeds.map(((at, speed)) => SpeedPoint { at, speed }) }
-  Track(boat, camera).arrival(last_column(camera))
+  first_crossing(boat, camera)
 }
 
 test "a bow exactly on the line has arrived, and a millimeter short it hasn't" {
