@@ -34,10 +34,20 @@ spec fn is_fair(standings: [Standing?]) -> Bool {
   }
 }
 
+// A place is one more than the number of bows in earlier columns: 1, 2, 2, 4.
+pub spec fn is_numbered(standings: [Standing?]) -> Bool {
+  every entry in standings {
+    if entry is some(mine) {
+      mine.place
+        == 1 + standings.count(other => other is some(theirs) and theirs.column < mine.column)
+    }
+  }
+}
+
 fn rank(arrivals: [Int?]) -> List<Standing?> {
   claim result.size == arrivals.size
   claim every i in 0..arrivals.size { result[i]?.column == arrivals[i] }
-  claim is_fair(result)
+  claim is_fair(result) and is_numbered(result)
 
   List.filled_by(arrivals.size, index => standing(arrivals, index))
 }
@@ -53,7 +63,17 @@ pub fn of_race(heat: Race) -> List<Standing?> {
     track.is_first_crossing(boat, heat.camera, result[i]?.column)
   }
 
-  claim is_fair(result)
+  claim is_fair(result) and is_numbered(result)
+
+  // A boat that nobody beat is 1st, and no place is beyond the number of boats.
+  claim every entry in result {
+    if entry is some(mine) {
+      1 <= mine.place <= heat.boats.size
+        and (mine.place == 1) == every other in result {
+          if other is some(theirs) { mine.column <= theirs.column }
+        }
+    }
+  }
 
   rank(arrivals_in(heat))
 }
