@@ -24,7 +24,13 @@ pub type Kayak {
   ticks_per_column: Int,
 }
 
+pub spec fn Kayak.follows(self, boat: Boat, camera: Camera) -> Bool {
+  @lane == boat.lane and @hull == boat.hull and @track.follows(boat, camera)
+}
+
 pub fn Kayak.new(boat: Boat, camera: Camera, lane_center: F64) -> Kayak {
+  claim result.follows(boat, camera)
+
   rates =
     boat.rhythm.map(point => Point { tick: track.ticks(point.at), rate: point.strokes_per_minute })
   Kayak {

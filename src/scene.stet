@@ -22,6 +22,9 @@ pub type Scene {
 
 // The kayaks are in the same order as the race's boats.
 pub fn Scene.new(heat: Race) -> Scene {
+  claim result.camera == heat.camera and result.kayaks.size == heat.boats.size
+  claim every i, boat in heat.boats { result.kayaks[i].follows(boat, heat.camera) }
+
   lane_width = F64(heat.lane_width)
   kayaks = heat.boats.map(boat => {
     Kayak(boat, heat.camera, F64(heat.camera.distance) + (F64(boat.lane) - 0.5) * lane_width)

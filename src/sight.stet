@@ -17,7 +17,7 @@ pub fn Window.has(self, column: Int) -> Bool { @earliest <= column <= @latest }
 // before. Otherwise it could have arrived at any time while its spot was covered, or just after.
 fn window(arrival: Int, film: Film, is_covered: pure fn(Int) -> Bool) -> Window {
   require film.first < arrival <= film.last
-  claim result.has(arrival)
+  claim result.has(arrival) and film.first <= result.earliest and result.latest <= film.last + 1
   claim result.is_hidden() == (is_covered(arrival) or is_covered(arrival - 1))
   claim every column in result.earliest..result.latest { is_covered(column) }
   claim result.earliest == film.first or not is_covered(result.earliest - 1)
@@ -29,11 +29,73 @@ fn window(arrival: Int, film: Film, is_covered: pure fn(Int) -> Bool) -> Window 
   Window { earliest, latest }
 }
 
+// Whether every one of a pixel's rays would hit the bow.
+spec fn fills_pixel(world: Scene, bow: Shape, row: Int) -> Bool {
+  opaque
+  every ray in world.rays(row) { bow.hit(ray) is not none }
+}
+
+// The lane of what a ray hits first, if that's nearer than the bow. A hull doesn't hide itself.
+spec fn lane_in_front(view: View, ray: Ray, bow: Shape, lane: Lane) -> Lane? {
+  opaque
+  (some(seen), some(hit)) = (view.cast(ray), bow.hit(ray)) else return none
+  if seen.lane == lane and seen.part.material is :hull { return none }
+  if seen.hit.depth < hit.depth { seen.lane } else { none }
+}
+
+// Whether, in this column, something is in front of a part of each pixel that the bow fills.
+pub spec fn is_spot_covered(world: Scene, bow: Shape, lane: Lane, column: Int) -> Bool {
+  opaque
+  every row in 0..world.camera.rows {
+    if fills_pixel(world, bow, row) {
+      any ray in world.rays(row) {
+        lane_in_front(world.view(column), ray, bow, lane) is not none
+      }
+    }
+  }
+}
+
+// Whether, in this column, something in the lane `by` is in front of any of those pixels.
+pub spec fn is_in_the_way(world: Scene, bow: Shape, lane: Lane, column: Int, by: Lane) -> Bool {
+  opaque
+  any row in 0..world.camera.rows {
+    fills_pixel(world, bow, row)
+      and any ray in world.rays(row) { lane_in_front(world.view(column), ray, bow, lane) == by }
+  }
+}
+
 // The rows that a bow fills completely as it arrives, if nothing is in the way.
 type Spot { lane: Lane, bow: Shape, rows: List<Int> }
 
+spec fn Spot.is_in(self, world: Scene) -> Bool {
+  (every row in @rows {
+    0 <= row < world.camera.rows and fills_pixel(world, @bow, row)
+  })
+    and every row in 0..world.camera.rows {
+      if fills_pixel(world, @bow, row) { @rows.has(row) }
+    }
+}
+
+fn Spot.new(world: Scene, lane: Lane, bow: Shape) -> Spot {
+  claim result.lane == lane and identical(result.bow, bow) and result.is_in(world)
+
+  var rows = List<Int>()
+  for row in 0..world.camera.rows {
+    invariant every kept in rows { 0 <= kept < row and fills_pixel(world, bow, kept) }
+    invariant every done in 0..row {
+      if fills_pixel(world, bow, done) { rows.has(done) }
+    }
+
+    if world.rays(row).all(ray => bow.hit(ray) is not none) { rows.push(row) }
+  }
+
+  Spot { lane, bow, rows }
+}
+
 // Returns the lane of whatever this ray meets before it gets to the bow's spot.
 fn Spot.blocker(self, view: View, ray: Ray) -> Lane? {
+  claim result == lane_in_front(view, ray, @bow, @lane)
+
   seen = try view.cast(ray)
   is_own_hull = seen.lane == @lane and seen.part.material is :hull
   is_nearer = @bow.hit(ray) is some(hit) and seen.hit.depth < hit.depth
@@ -42,15 +104,37 @@ fn Spot.blocker(self, view: View, ray: Ray) -> Lane? {
 
 // One whole pixel is enough to see a bow by, but a part of one isn't.
 fn Spot.is_covered(self, world: Scene, column: Int) -> Bool {
+  claim if @is_in(world) { result == is_spot_covered(world, @bow, @lane, column) }
+
   view = world.view(column)
   @rows.all(row => world.rays(row).any(ray => @blocker(view, ray) is not none))
 }
 
 fn Spot.blockers(self, world: Scene, column: Int) -> List<Lane> {
+  claim if @is_in(world) {
+    every by: Lane {
+      result.has(by) == is_in_the_way(world, @bow, @lane, column, by)
+    }
+  }
+
   view = world.view(column)
   var lanes = List<Lane>()
-  for row in @rows {
-    for ray in world.rays(row) {
+  for at, row in @rows {
+    invariant every by: Lane {
+      lanes.has(by) == any done in @rows[..at] {
+        any ray in world.rays(done) { lane_in_front(view, ray, @bow, @lane) == by }
+      }
+    }
+
+    spec before = lanes
+    for index, ray in world.rays(row) {
+      invariant every by: Lane {
+        lanes.has(by)
+          == (before.has(by) or any done in 0..index {
+            lane_in_front(view, world.rays(row)[done], @bow, @lane) == by
+          })
+      }
+
       if @blocker(view, ray) is some(lane) { lanes.push_unique(lane) }
     }
   }
@@ -64,6 +148,29 @@ pub data Sight {
   row: Int,               // the middle of the bow
 }
 
+// All that a Sight says of the picture, for a boat that arrives in this column.
+pub spec fn Sight.is_true_of(self, world: Scene, film: Film, boat: Kayak, arrival: Int) -> Bool {
+  bow = boat.hull_slice(arrival) else return false
+  Window { earliest, latest } = @window
+  covered_on_arrival = is_spot_covered(world, bow, boat.lane, arrival)
+  covered_just_before = is_spot_covered(world, bow, boat.lane, arrival - 1)
+  when_hidden = if covered_on_arrival { arrival } else { arrival - 1 }
+
+  fills_pixel(world, bow, @row)
+    and @window.is_hidden() == (covered_on_arrival or covered_just_before)
+    // The window is the whole time for which the spot is covered, and the column after.
+    and film.first <= earliest <= arrival <= latest <= film.last + 1
+    and (every column in earliest..latest { is_spot_covered(world, bow, boat.lane, column) })
+    and (earliest == film.first or not is_spot_covered(world, bow, boat.lane, earliest - 1))
+    and (latest == film.last + 1 or not is_spot_covered(world, bow, boat.lane, latest))
+    // The lanes that are named are just those in the way.
+    and @hidden_by.is_empty() == not @window.is_hidden()
+    and every by: Lane {
+      @hidden_by.has(by)
+        == (@window.is_hidden() and is_in_the_way(world, bow, boat.lane, when_hidden, by))
+    }
+}
+
 // The bow doesn't fill a pixel, so the picture would show it late.
 pub data TooSmall { lane: Lane }
 
@@ -73,20 +180,49 @@ pub fn TooSmall.message(self) -> Text {
 
 pub fn of_bow(world: Scene, film: Film, boat: Kayak, arrival: Int) -> Sight {
   claim if succeeds { result.window.has(arrival) }
+  claim if succeeds { result.is_true_of(world, film, boat, arrival) }
+
+  // A bow is refused only if it fills no pixel.
+  claim boat.hull_slice(arrival) is some(tip)
+    and succeeds == any row in 0..world.camera.rows { fills_pixel(world, tip, row) }
 
   bow = boat.hull_slice(arrival) else panic("no hull is short enough to pass between two columns")
-  var rows = List<Int>()
-  for row in 0..world.camera.rows {
-    if world.rays(row).all(ray => bow.hit(ray) is not none) { rows.push(row) }
-  }
-
-  if rows.is_empty() { fail TooSmall { lane: boat.lane } }
-  spot = Spot { lane: boat.lane, bow, rows }
+  spot = Spot(world, boat.lane, bow)
+  if spot.rows.is_empty() { fail TooSmall { lane: boat.lane } }
   found = window(arrival, film, column => spot.is_covered(world, column))
   covered_column = min(arrival, found.latest - 1)
-  Sight {
-    window: found,
-    hidden_by: if found.is_hidden() { spot.blockers(world, covered_column) } else { [] },
-    row: rows[rows.size / 2],
+  hidden_by = if found.is_hidden() { spot.blockers(world, covered_column) } else { [] }
+  prove found.is_hidden()
+    == (is_spot_covered(world, bow, boat.lane, arrival)
+      or is_spot_covered(world, bow, boat.lane, arrival - 1))
+  prove every column in found.earliest..found.latest {
+    is_spot_covered(world, bow, boat.lane, column)
+  }
+
+  prove found.earliest == film.first
+    or not is_spot_covered(world, bow, boat.lane, found.earliest - 1)
+  prove found.latest == film.last + 1 or not is_spot_covered(world, bow, boat.lane, found.latest)
+  prove covered_column
+    == if is_spot_covered(world, bow, boat.lane, arrival) { arrival } else { arrival - 1 }
+  prove fills_pixel(world, bow, spot.rows[spot.rows.size / 2])
+  prove if found.is_hidden() { is_spot_covered(world, bow, boat.lane, covered_column) }
+  proof something_covers(world, bow, boat.lane, covered_column, spot.rows[0])
+  prove if found.is_hidden() {
+    any by: Lane { hidden_by.has(by) }
+  }
+
+  Sight { window: found, hidden_by, row: spot.rows[spot.rows.size / 2] }
+}
+
+proof fn something_covers(world: Scene, bow: Shape, lane: Lane, column: Int, row: Int) {
+  require 0 <= row < world.camera.rows and fills_pixel(world, bow, row)
+  claim if is_spot_covered(world, bow, lane, column) {
+    any by: Lane { is_in_the_way(world, bow, lane, column, by) }
+  }
+
+  prove every ray in world.rays(row) {
+    if lane_in_front(world.view(column), ray, bow, lane) is some(by) {
+      is_in_the_way(world, bow, lane, column, by)
+    }
   }
 }

@@ -87,6 +87,20 @@ pub fn judge(heat: Race) -> Verdict {
     }
   }
 
+  // What's said to be hidden, when and behind which lanes, is what the rays find for that boat.
+  claim if succeeds {
+    every i in 0..heat.boats.size {
+      if result.finishes[i] is some(finish) {
+        finish.sight.is_true_of(
+          Scene(heat),
+          result.film,
+          Scene(heat).kayaks[i],
+          finish.standing.column,
+        )
+      }
+    }
+  }
+
   world = Scene(heat)
   results = standings.of_race(heat)
   frame = film.frame(world, results.filter_map(standing => standing?.column))
