@@ -41,6 +41,8 @@ fn profile(hull: Hull, behind_bow: F64, fullness: F64) -> Profile {
 
 // Returns the slice that's this many meters behind the bow's tip, or none if that's off the boat.
 pub fn slice(hull: Hull, lane_center: F64, behind_bow: F64) -> Shape? {
+  claim if behind_bow <= -1e-9 { result is none }
+
   along = behind_bow / F64(hull.length)
   if not (0.0 <= along <= 1.0) { return none }
 

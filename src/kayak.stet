@@ -56,6 +56,9 @@ fn Kayak.cycles(self, column: Int) -> F64 {
 }
 
 pub fn Kayak.hull_slice(self, column: Int) -> Shape? {
+  // No hull is drawn while its bow is short of the line.
+  claim if result is not none { @track.is_over_line(column) }
+
   hull.slice(@hull, @lane_center, @bow(column))
 }
 

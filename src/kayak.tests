@@ -48,3 +48,19 @@ test "a rhythm that changes adds up its strokes" {
   expect kayak.cycles(1000) == 0.625
   expect kayak.cycles(1250) == 0.875
 }
+
+test "the shortest hull at the top speed is still on the line in the slowest camera's column" {
+  camera = Camera { column_ms: 20 }
+  for millimeters in 1..=400 {
+    start = race.StartDistance.units(millimeters)
+    fastest = Boat {
+      lane: 1,
+      start,
+      speeds: [SpeedPoint { at: 0, speed: 20 }],
+      hull: Hull { length: 1.5 },
+    }
+
+    expect track.first_crossing(fastest, camera) == 1
+    expect Kayak(fastest, camera, 10.0).hull_slice(1) is not none
+  }
+}

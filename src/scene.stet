@@ -63,6 +63,11 @@ pub data Seen { lane: Lane, part: Part, hit: Hit }
 // A part, with the range of slopes outside which no ray can hit it.
 data Target { lane: Lane, part: Part, slopes: (F64, F64) }
 
+spec fn Target.hit(self, ray: Ray) -> Hit? {
+  opaque
+  if @slopes.0 <= ray.slope <= @slopes.1 { @part.shape.hit(ray) } else { none }
+}
+
 // All that's on the line in one column, as seen from one height.
 pub type View { targets: List<Target> }
 
@@ -88,6 +93,23 @@ pub fn Scene.reflection(self, column: Int) -> View { @view_from(column, -F64(@ca
 
 // Returns the first thing that a ray hits. The ray has to start at the view's height.
 pub fn View.cast(self, ray: Ray) -> Seen? {
+  claim (result is none) == every target in @targets { target.hit(ray) is none }
+  claim if result is some(seen) {
+    any target in @targets {
+      target.lane == seen.lane
+        and identical(target.part, seen.part)
+        and target.hit(ray) is some(hit)
+        and identical(hit, seen.hit)
+    }
+  }
+
+  // Nothing is ever seen through something nearer.
+  claim if result is some(seen) {
+    every target in @targets {
+      if target.hit(ray) is some(hit) { seen.hit.depth <= hit.depth }
+    }
+  }
+
   var nearest: Seen? = none
   for target in @targets {
     if not (target.slopes.0 <= ray.slope <= target.slopes.1) { continue }

@@ -38,3 +38,27 @@ test "every part of a boat is inside the picture" (camera: Camera, lane: Lane, h
     }
   }
 }
+
+type Lead = Int where 1 <= it <= 6000  // millimeters
+
+// The model tries every part of every boat, with none skipped by its slopes.
+test "a view leaves out nothing that a ray would hit" (
+  camera: Camera,
+  field: [(Lead, race.Hull, race.Phase); 3],
+) {
+  boats = List.filled_by(3, index => {
+    (lead, hull, phase) = field[index]
+    race.Boat { ..steady(Lane(3 - index), race.StartDistance.units(lead)), hull, phase }
+  })
+
+  scene = Scene(race_of(boats, Camera { ..camera, column_ms: 20, rows: 100 }))
+  for column in 0..150 by 10 {
+    view = scene.view(column)
+    parts = scene.kayaks.flat_map(boat => boat.parts_on_line(column).map(part => (boat.lane, part)))
+    for row in 0..100 {
+      ray = scene.rays(row)[0]
+      hits = parts.filter_map(((lane, part)) => part.shape.hit(ray).map(hit => (hit.depth, lane)))
+      expect view.cast(ray).map(seen => (seen.hit.depth, seen.lane)) == hits.min_by(hit => hit.0)
+    }
+  }
+}

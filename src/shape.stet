@@ -72,6 +72,8 @@ fn Rod.hit(self, ray: Ray) -> Hit? {
 
 // Returns where the ray enters the shape, unless the water stops it first.
 pub fn Shape.hit(self, ray: Ray) -> Hit? {
+  claim if result is some(found) { not found.depth.is_nan() }
+
   hit = try match self {
     :ellipsoid(ellipsoid) => ellipsoid.hit(ray)
     :rod(rod) => rod.hit(ray)
