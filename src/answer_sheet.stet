@@ -69,6 +69,14 @@ fn close_up(page: Sheet, finish: Finish) -> Text {
 data Card { place: Text, lane: Lane, time: Text, name: Label, remarks: List<Text>, close_up: Text }
 
 fn cards(page: Sheet, heat: Race, answer: Verdict) -> List<Card> {
+  // Each finisher's card, in order, has that boat's own mark, lane and remarks.
+  claim result.size >= answer.in_order().size
+  claim every i, finish in answer.in_order() {
+    result[i].lane == finish.lane
+      and result[i].place == wording.place(answer, finish)
+      and result[i].remarks.has(wording.cannot_settle) == not answer.is_settled(finish)
+  }
+
   finishers = answer.in_order().map(finish => Card {
     place: wording.place(answer, finish),
     lane: finish.lane,

@@ -26,11 +26,23 @@ pub data Verdict {
 
 // Returns the finishers by place, and by lane within a tie.
 pub fn Verdict.in_order(self) -> List<Finish> {
+  // No finisher is left out, added or repeated, and none is listed after a worse place.
+  claim is_permutation(result, @finishes.filter_map(finish => finish))
+  claim every j in 0..result.size {
+    every i in 0..j { result[i].standing.place <= result[j].standing.place }
+  }
+
   @finishes.filter_map(finish => finish).sorted_by(finish => (finish.standing.place, finish.lane))
 }
 
 // Returns the lanes of the hidden bows that may have arrived before, with or after this one.
 pub fn Verdict.hidden_rivals(self, finish: Finish) -> List<Lane> {
+  claim every lane: Lane {
+    result.has(lane) == any entry in @finishes {
+      entry is some(other) and other.lane == lane and other.casts_doubt_on(finish)
+    }
+  }
+
   @in_order().filter(other => other.casts_doubt_on(finish)).map(other => other.lane).sorted()
 }
 
@@ -52,10 +64,13 @@ pub fn Verdict.is_settled(self, finish: Finish) -> Bool {
     }
   }
 
-  // When no bow is hidden, every place is settled.
-  claim result
-    or finish.sight.window.is_hidden()
-    or any entry in @finishes { entry is some(other) and other.sight.window.is_hidden() }
+  // A bow in view is only unsettled by a hidden one that may have arrived in its very column.
+  claim result or finish.sight.window.is_hidden() or any entry in @finishes {
+    entry is some(other)
+      and other.lane != finish.lane
+      and other.sight.window.is_hidden()
+      and other.sight.window.earliest <= finish.standing.column <= other.sight.window.latest
+  }
 
   not finish.sight.window.is_hidden()
     and not @finishes.any(entry => entry is some(other) and other.casts_doubt_on(finish))

@@ -1,11 +1,19 @@
 // The answer in words, for the terminal and for the answer sheet.
 import ./race { Boat, Camera, Label, Lane, Race }
+import ./scene { Scene }
+import ./sight
 import ./track
 import ./verdict { Finish, Verdict }
 
 pub const cannot_settle = "The picture alone cannot settle this place."
 
+spec fn suffix_of(place: Int) -> [u8] {
+  if place == 1 { "st" } else if place == 2 { "nd" } else if place == 3 { "rd" } else { "th" }
+}
+
 fn ordinal(place: Int) -> Text {
+  claim result == signed_decimal(place) + suffix_of(place)
+
   suffix = match place {
     1 => "st"
     2 => "nd"
@@ -18,6 +26,13 @@ fn ordinal(place: Int) -> Text {
 
 // Such as "1st", "=2nd" for a tie, or "4th?" if the picture can't settle it.
 pub fn place(answer: Verdict, finish: Finish) -> Text {
+  claim result.starts_with("=") == finish.standing.is_tied
+  claim result.ends_with("?") == not answer.is_settled(finish)
+
+  // Between those marks is the place itself, and nothing else.
+  claim result.bytes[Int(finish.standing.is_tied)..result.size - Int(not answer.is_settled(finish))]
+    == signed_decimal(finish.standing.place) + suffix_of(finish.standing.place)
+
   tie = if finish.standing.is_tied { "=" } else { "" }
   doubt = if answer.is_settled(finish) { "" } else { "?" }
   "{tie}{ordinal(finish.standing.place)}{doubt}"
@@ -41,6 +56,7 @@ fn hidden_remark(answer: Verdict, camera: Camera, finish: Finish) -> Text {
 
 pub fn remarks(answer: Verdict, camera: Camera, finish: Finish) -> List<Text> {
   claim if finish.sight.window.is_hidden() { result.has(cannot_settle) }
+  claim result.has(cannot_settle) == not answer.is_settled(finish)
 
   var lines = List<Text>()
   if finish.standing.is_tied {
@@ -68,6 +84,10 @@ pub fn remarks(answer: Verdict, camera: Camera, finish: Finish) -> List<Text> {
 
 // Returns the boats that never reach the line, by lane.
 pub fn unfinished(heat: Race, answer: Verdict) -> List<Boat> {
+  claim every boat in heat.boats {
+    result.has(boat) == not any entry in answer.finishes { entry?.lane == boat.lane }
+  }
+
   finishers = answer.in_order().map(finish => finish.lane)
   heat.boats.filter(boat => not finishers.has(boat.lane)).sorted_by(boat => boat.lane)
 }
@@ -77,11 +97,26 @@ pub fn unfinished_remark(camera: Camera) -> Text {
 }
 
 fn entry(standing: Str, lane: Lane, clock: Str, name: Label, notes: [Text]) -> Text {
+  claim result.starts_with("{standing.pad_end(7)}lane {lane}")
+
   heading = "{standing.pad_end(7)}lane {"{lane}".pad_end(3)}{clock.pad_start(9)}  {name}"
   "{heading.trim_end()}\n" + notes.map(note => "       {note}\n").join("")
 }
 
 pub fn report(heat: Race, answer: Verdict) -> Text {
+  // Each finisher has an entry, with that boat's own mark, lane, time and remarks.
+  claim every finish in answer.in_order() {
+    result.contains(
+      entry(
+        place(answer, finish),
+        finish.lane,
+        time(heat.camera, finish.standing.column),
+        finish.name,
+        remarks(answer, heat.camera, finish),
+      )
+    )
+  }
+
   var text = "{heat.title}\n"
   for finish in answer.in_order() {
     clock = time(heat.camera, finish.standing.column)
@@ -94,4 +129,23 @@ pub fn report(heat: Race, answer: Verdict) -> Text {
   }
 
   text
+}
+
+// From a race to the mark that a trainee reads: a bow whose spot is covered as it arrives gets a ?.
+pub proof fn a_covered_bow_is_queried(heat: Race) {
+  claim if verdict.judge(heat) returns answer {
+    every i, entry in answer.finishes {
+      if entry is some(finish) and is_covered_arriving(heat, i, finish.standing.column) {
+        place(answer, finish).ends_with("?")
+      }
+    }
+  }
+}
+
+spec fn is_covered_arriving(heat: Race, index: Int, arrival: Int) -> Bool {
+  world = Scene(heat)
+  boat = world.kayaks.get(index) else return false
+  bow = boat.hull_slice(arrival) else return false
+  sight.is_spot_covered(world, bow, boat.lane, arrival)
+    or sight.is_spot_covered(world, bow, boat.lane, arrival - 1)
 }
