@@ -56,6 +56,9 @@ fn draw(heat: Race, output: Output) {
 // The old answer goes first, so that a run that's cut short can't leave it beside a new picture.
 fn save(folder: Path, practice: Str, answer: Str) {
   io.make_folders(folder)
+
+  // Two runs into one folder take turns, so that their files don't mix.
+  _lock = io.lock("{folder}/")
   io.remove("{folder}/answer.svg")
   io.save("{folder}/practice.svg", practice)
   io.save("{folder}/answer.svg", answer)

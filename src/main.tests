@@ -70,6 +70,15 @@ test "a power cut never leaves one race's answer beside another's picture"
   }
 }
 
+test "two runs into one folder never leave one's answer beside the other's picture" with scenarios {
+  with_tool(() => {
+    brief = duel.replace(`"column_ms":2`, `"column_ms":20`)
+    write_file("a.json", brief)
+    write_file("b.json", brief.replace("4.99", "5.2"))
+    scenarios.check_concurrent("draw a.json -o heat", "draw b.json -o heat")
+  })
+}
+
 test "a seed's race can be printed, and drawing that file gives the same pictures" with scenarios {
   with_tool(() => {
     write_file("seven.json", run_command("invent 7 --boats 3 --lesson tie").stdout)
