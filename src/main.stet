@@ -39,6 +39,21 @@ fn read_race(path: Path) -> Race {
 }
 
 fn draw(heat: Race, output: Output) {
+  // What's printed is this race's own answer, and -q keeps it from a trainee who's watching.
+  claim before print(text) {
+    any verdict.judge(judged) returned found {
+      identical(judged, heat) and text == wording.report(heat, found)
+    }
+  }
+
+  claim if output.quiet { print never called }
+  claim never uses Stdout except [print]
+
+  // Each picture goes in its own file.
+  claim before save(_, practice, marked_answer) {
+    Sheet.practice returned practice and answer_sheet.page returned marked_answer
+  }
+
   answer = verdict.judge(heat) catch e {
     fail Failure.bad_race(match e {
       film.Unframed(reason) => reason.message()
