@@ -3,6 +3,7 @@
 import random { Rng }
 import ./kayak
 import ./race { Boat, Camera, ColumnMs, Hull, Lane, Nose, Race, RhythmPoint, SpeedPoint }
+import ./standings { Standing }
 import ./track
 import ./verdict { Verdict }
 
@@ -137,7 +138,19 @@ fn teaches(answer: Verdict, lesson: Lesson) -> Bool {
   }
 }
 
-pub fn invent(seed: Int, size: FieldSize, wanted: Lesson?) -> Race {
+// Every boat finishes, and a second bow is at most three columns behind the first.
+spec fn is_close(places: [Standing?]) -> Bool {
+  places.all(entry => entry is not none) and every entry in places {
+    if entry is some(boat) {
+      places.count(other => other is some(rival) and rival.column <= boat.column + 3) >= 2
+    }
+  }
+}
+
+// It uses no clock and no outside randomness, so a seed can only give one race.
+pub fn invent(seed: Int, size: FieldSize, wanted: Lesson?) -> Race uses nothing {
+  claim is_close(standings.of_race(result))
+
   var rng = random.new(seed)
 
   // This is drawn either way, so that asking for a seed's own lesson gives the same race.

@@ -26,7 +26,13 @@ test "any seed gives a close race, and the same one each time" (
   expect race.parse(heat.to_file()) == heat
 
   times = heat.boats.map(boat => crossing_time(boat)).sorted_by(time => time)
+
+  // Two bows that are three columns apart cross less than four columns' time apart.
+  expect times[1] - times[0] < 4.0 * F64(heat.camera.column_ms) / 1000.0
   expect times[1] - times[0] < 0.008
+
+  answer = verdict.judge(heat)
+  expect answer.in_order()[..2].all(finish => answer.is_settled(finish))
 }
 
 test "each lesson has what it's named for" {
@@ -39,6 +45,7 @@ test "each lesson has what it's named for" {
 
   hidden = verdict.judge(invent(seed, size, :hidden)).in_order()
   expect hidden.any(finish => finish.sight.window.is_hidden())
+  expect hidden.any(finish => finish.sight.hidden_by.any(lane => lane < finish.lane))
 
   paddle = verdict.judge(invent(seed, size, :paddle)).in_order()
   expect paddle[1].standing.place == 2
