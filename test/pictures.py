@@ -1,51 +1,12 @@
 #!/usr/bin/env python3
-"""Reads the built program's pictures back with other people's XML and zlib readers, and checks
-them against arrival columns that are worked out here, in exact fractions."""
-import base64
-import json
-import os
-import struct
-import subprocess
-import xml.etree.ElementTree as xml
-import zlib
-from fractions import Fraction
+"""Checks the built program's pictures, and what it prints, against arrival columns that are worked
+out in exact fractions."""
+import re
 
-SVG = "{http://www.w3.org/2000/svg}"
+import races
+from reading import SVG, Page, arrival, draw, run
 
-
-def run(*arguments):
-    command = [os.environ["PROGRAM"], *map(str, arguments)]
-    return subprocess.run(command, check=True, stdout=subprocess.PIPE, text=True).stdout
-
-
-def distance(speeds, time):
-    total = speeds[0]["speed"] * min(time, speeds[0]["at"])
-    for a, b in zip(speeds, speeds[1:]):
-        spent = max(min(time, b["at"]) - a["at"], 0)
-        total += spent * (a["speed"] + (b["speed"] - a["speed"]) * spent / (b["at"] - a["at"]) / 2)
-    return total + speeds[-1]["speed"] * max(time - speeds[-1]["at"], 0)
-
-
-def arrival(boat, column_time):
-    column = 0
-    while distance(boat["speeds"], column * column_time) < boat["start"]:
-        column += 1
-    return column
-
-
-def photo(page):
-    """Returns the photo's lines, each as a filter byte and then RGB bytes."""
-    file = base64.b64decode(page.find(f".//{SVG}image").get("href").split(",")[1])
-    chunks, at = {}, 8
-    while at < len(file):
-        end = at + 8 + struct.unpack_from(">I", file, at)[0]
-        assert zlib.crc32(file[at + 4:end]) == struct.unpack_from(">I", file, end)[0]
-        chunks[file[at + 4:at + 8]] = file[at + 8:end]
-        at = end + 4
-    width, height = struct.unpack_from(">II", chunks[b"IHDR"])
-    data, stride = zlib.decompress(chunks[b"IDAT"]), 3 * width + 1
-    assert len(data) == height * stride
-    return [data[y * stride:(y + 1) * stride] for y in range(height)]
+CANNOT_SETTLE = "The picture alone cannot settle this place."
 
 
 def hue(color):
@@ -53,43 +14,118 @@ def hue(color):
     return [part / sum(light) for part in light]
 
 
-def is_painted(line, x, paint):
-    return all(abs(a - b) < 0.05 for a, b in zip(hue(line[1 + 3 * x:4 + 3 * x]), hue(paint)))
+def is_painted(pixel, paint):
+    return all(abs(a - b) < 0.05 for a, b in zip(hue(pixel), hue(paint)))
 
 
-def check(seed, boats):
-    race = json.loads(run("invent", seed, "--boats", boats), parse_float=Fraction, parse_int=Fraction)
-    run("close", seed, "--boats", boats, "--out", "heat")
-    practice, answer = xml.parse("heat/practice.svg"), xml.parse("heat/answer.svg")
-    lines = photo(practice)
-    assert lines == photo(answer)
+def check_places(race, cards):
+    columns = {boat["lane"]: arrival(race, boat) for boat in race["boats"]}
+    times = [column for column in columns.values() if column is not None]
+    order = sorted(columns, key=lambda lane: (columns[lane] is None, columns[lane], lane))
+    assert [card.lane for card in cards] == order
+    assert {card.lane: card.name for card in cards} == {b["lane"]: b["name"] for b in race["boats"]}
 
-    column_time = race["camera"]["column_ms"] / 1000
-    columns = {boat["lane"]: arrival(boat, column_time) for boat in race["boats"]}
-    first_time = practice.find(f".//{SVG}g[@class='hairline']/{SVG}path/{SVG}title").text
-    first_column = Fraction(first_time.split()[0]) / column_time
-
-    cards = [group for group in answer.iter(f"{SVG}g") if group.find(f"{SVG}svg") is not None]
-    assert len(cards) == boats
     for card in cards:
-        place, lane, time, _, *remarks = [text.text for text in card.iter(f"{SVG}text")]
-        column = columns[int(lane)]
-        assert Fraction(time.split()[0]) == column * column_time
-        assert int(place.strip("=?stndrh")) == 1 + sum(other < column for other in columns.values())
-        assert place.startswith("=") == (list(columns.values()).count(column) > 1)
-        assert place.endswith("?") == ("The picture alone cannot settle this place." in remarks)
+        column = columns[card.lane]
+        assert (card.place == "DNF") == (column is None)
+        if column is None:
+            continue
 
-        # The close-up is centered on the bow, and a bow that isn't hidden starts right there.
-        left, top, width, height = map(int, card.find(f"{SVG}svg").get("viewBox").split())
-        x = left + width // 2
-        assert x == column - first_column
-        paint = bytes.fromhex(card.findall(f"{SVG}rect")[1].get("fill")[1:])
-        starts_here = any(
-            is_painted(line, x, paint) and not is_painted(line, x - 1, paint)
-            for line in lines[top:top + height]
+        assert card.column == column
+        place = 1 + sum(other < column for other in times)
+        doubts = [c.lane for c in cards if c.is_hidden and c.window[0] <= column <= c.window[1]]
+        assert card.place == (
+            ("=" if times.count(column) > 1 else "")
+            + {1: "1st", 2: "2nd", 3: "3rd"}.get(place, f"{place}th")
+            + ("?" if doubts else "")
         )
-        assert starts_here or any("is hidden behind" in remark for remark in remarks), (seed, lane)
+        assert card.place.endswith("?") == (CANNOT_SETTLE in card.remarks)
+        assert card.place.endswith("?") or not card.is_hidden
+
+
+def check_printed(race, cards, printed):
+    expected = [race["title"]]
+    for card in cards:
+        expected += [f"{card.place} lane {card.lane} {card.time} {card.name}", *card.remarks]
+    assert [line.split() for line in printed.splitlines()] == [line.split() for line in expected]
+
+
+def starts_in_its_column(answer, card):
+    """This goes by the lane's hue, so it needs more of a bow than the glint on its top edge."""
+    _, top, _, height = card.close_up
+    paint = bytes.fromhex(card.color[1:])
+    return any(
+        is_painted(answer.pixel(card.column, row), paint)
+        and not is_painted(answer.pixel(card.column - 1, row), paint)
+        for row in range(top, min(top + height, len(answer.lines)))
+    )
+
+
+def check_bow(answer, card):
+    # The close-up is centered on the bow.
+    left, _, width, _ = card.close_up
+    assert answer.first + left + width // 2 == card.column
+
+    # Its line fills the column before, and is dashed if the bow is hidden.
+    [line] = answer.root.findall(f"{SVG}path[@stroke='{card.color}']")
+    x = answer.left + card.column - answer.first - 0.5
+    assert line.get("d") == f"M{x} {answer.top}v{len(answer.lines)}"
+    assert ("stroke-dasharray" in line.attrib) == card.is_hidden
+
+
+def check_marks(answer, cards):
+    # Each lane's box, at the height of its label, has that boat's place, and so does its tag.
+    texts = answer.root.findall(f"{SVG}text")
+    for card in cards:
+        [label] = [text for text in texts if text.text == str(card.lane)]
+        beside = [t.text for t in texts if t is not label and t.get("y") == label.get("y")]
+        assert beside == [card.place] * (1 if card.place == "DNF" else 2)
+
+    # A frame goes round the columns in which each hidden bow could have arrived.
+    frames = answer.root.iterfind(f"{SVG}rect[@stroke-dasharray]")
+    assert [(int(f.get("x")) - answer.left + answer.first, int(f.get("width"))) for f in frames] == [
+        (card.window[0], min(card.window[1], answer.last) - card.window[0] + 1)
+        for card in cards
+        if card.is_hidden
+    ]
+
+
+def check_practice(race, practice, answer):
+    # It has the same photo, and no words but its headings, the lanes and the ruler's times.
+    assert practice.lines == answer.lines and practice.first == answer.first
+    heading, advice, *rest = ["".join(t.itertext()) for t in practice.root.iter(f"{SVG}text")]
+    assert heading == f"Practice: {race['title']}" and not re.search(r"\d(st|nd|rd|th)", advice)
+    lanes = sorted((int(boat["lane"]) for boat in race["boats"]), reverse=True)
+    words = [text for text in rest if not re.fullmatch(r"\d+\.\d\d s", text)]
+    assert words == ["Place", "Lane", *map(str, lanes)]
+
+
+def check(race, printed):
+    print(race["title"], flush=True)
+    practice, answer = Page("heat/practice.svg", race), Page("heat/answer.svg", race)
+    cards = answer.cards()
+    check_places(race, cards)
+    check_printed(race, cards, printed)
+    check_marks(answer, cards)
+    check_practice(race, practice, answer)
+    for card in cards:
+        if card.place != "DNF":
+            check_bow(answer, card)
+    return cards
 
 
 for seed in range(14):
-    check(seed, 3 + seed % 7)
+    race = races.seeded(seed)
+    cards = check(race, run("close", seed, "--boats", len(race["boats"]), "--out", "heat"))
+    answer = Page("heat/answer.svg", race)
+    assert all(card.is_hidden or starts_in_its_column(answer, card) for card in cards)
+
+seen = []
+for race in races.WRITTEN + [races.mixed(seed) for seed in range(40)]:
+    seen += check(race, draw(race))
+
+# These races have to keep reaching the cases that they're here for.
+assert any(card.place == "DNF" for card in seen)
+assert any(card.place.startswith("=") for card in seen)
+assert any(card.is_hidden for card in seen)
+assert any(card.place.endswith("?") and not card.is_hidden for card in seen)

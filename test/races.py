@@ -1,0 +1,69 @@
+"""The races that the scripts draw. A seed only gives tidy ones, so these add what a trainer may
+write: a low camera, and boats that back up, stop on the line or never finish."""
+import json
+import random
+
+from reading import from_json, run
+
+
+def seeded(seed):
+    return from_json(run("invent", seed, "--boats", 3 + seed % 7))
+
+
+def boat(lane, start, speeds, **more):
+    speeds = [{"at": at, "speed": speed} for at, speed in speeds]
+    return {"lane": lane, "name": f"Crew {chr(64 + lane)}", "start": start, "speeds": speeds, **more}
+
+
+def race(title, boats, **camera):
+    camera = {"column_ms": 5, "seconds": 3, "rows": 240, **camera}
+    return from_json(json.dumps({"title": title, "camera": camera, "boats": boats}))
+
+
+STEADY = [(0, 5)]
+BACKS_UP = [(0, 4), (0.8, 4), (1, -4), (1.5, -4), (1.7, 5)]  # out to 3.4 m, and back to 1.2 m
+STOPS = [(0, 4), (0.5, 4), (1.5, 0)]  # after 4 m
+STARTS_BACKWARD = [(0.2, -1), (1, 5)]
+TALL = {"height": 0.4}
+PLAYBOAT = {"length": 1.5, "beam": 0.66, "height": 0.3, "nose": "round"}
+
+WRITTEN = [
+    race("A tie behind a hull", [boat(1, 5, STEADY, hull=TALL), boat(2, 5, STEADY)], height=0.5),
+    race("A column clear", [boat(1, 5, STEADY, hull=TALL), boat(2, 4.975, STEADY)], height=0.5),
+    race(
+        "Behind two paddlers",
+        [boat(1, 2.3, STEADY), boat(2, 2.32, STEADY), boat(3, 5, STEADY), boat(7, 5.05, STEADY)],
+        height=3,
+    ),
+    race(
+        "Hidden to the end",
+        [boat(2, 6, STEADY), boat(1, 2, STOPS, hull=TALL), boat(3, 4.001, STOPS)],
+        height=0.5,
+    ),
+    race(
+        "Uncovered by a boat that backs up",
+        [boat(1, 2, BACKS_UP, hull=TALL), boat(2, 4, STEADY), boat(3, 7.8, STEADY)],
+        height=0.5,
+    ),
+    race("Hidden, and then backs out", [boat(1, 2, STEADY), boat(2, 3, BACKS_UP)], height=1),
+    race(
+        "Over and back between two columns",
+        [boat(1, 2.098, [(0, 20), (0.42, -20)]), boat(2, 5, STEADY), boat(3, 15, STEADY)],
+        column_ms=20,
+    ),
+    race("Behind its own paddle", [boat(1, 2, [(0, 2)], hull=PLAYBOAT, phase=0.79)], height=20),
+]
+
+
+def mixed(seed):
+    rng = random.Random(seed)
+    boats = []
+    for lane in rng.sample(range(1, 6), rng.randint(2, 5)):
+        speeds = rng.choice([STEADY, [(0, 3), (2, 6)], BACKS_UP, STOPS, STARTS_BACKWARD])
+        hull = rng.choice([{}, TALL, PLAYBOAT, {"nose": "raked"}, {"length": 6.5, "paddlers": 2}])
+        start = rng.randint(2000, 5000) / 1000
+        boats.append(boat(lane, start, speeds, hull=hull, phase=rng.randrange(1000) / 1000))
+
+    boats[0]["speeds"] = boat(1, 1, STEADY)["speeds"]  # Somebody has to finish.
+    height, column_ms = rng.choice([0.5, 1, 2, 4, 8, 25]), rng.choice([2.5, 5, 10])
+    return race(f"Mixed {seed}", boats, height=height, column_ms=column_ms)
