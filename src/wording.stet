@@ -54,6 +54,15 @@ fn hidden_remark(answer: Verdict, camera: Camera, finish: Finish) -> Text {
   "The bow is hidden behind {cover}, and could have arrived from {time(camera, window.earliest)} {until}."
 }
 
+// A boat that waits near the line may have had its paddle there since long before the picture.
+fn paddle_remark(answer: Verdict, camera: Camera, column: Int) -> Text {
+  if column == answer.film.first {
+    "Its paddle is on the line as the picture starts, which doesn't count."
+  } else {
+    "Its paddle reached the line at {time(camera, column)}, which doesn't count."
+  }
+}
+
 pub fn remarks(answer: Verdict, camera: Camera, finish: Finish) -> List<Text> {
   claim if finish.sight.window.is_hidden() { result.has(cannot_settle) }
   claim result.has(cannot_settle) == not answer.is_settled(finish)
@@ -65,9 +74,7 @@ pub fn remarks(answer: Verdict, camera: Camera, finish: Finish) -> List<Text> {
     lines.push("Tied with {lanes_text(partners)}, in the same column.")
   }
 
-  if finish.early_paddle is some(column) {
-    lines.push("Its paddle reached the line at {time(camera, column)}, which doesn't count.")
-  }
+  if finish.early_paddle is some(column) { lines.push(paddle_remark(answer, camera, column)) }
 
   if answer.is_settled(finish) { return lines }
 

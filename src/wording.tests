@@ -1,4 +1,4 @@
-import ./race { Hull }
+import ./race { Hull, RhythmPoint, SpeedPoint }
 import ./samples { race_of, steady }
 
 fn answer_to(heat: Race) -> Text { report(heat, verdict.judge(heat)) }
@@ -57,4 +57,36 @@ test "a paddle that hides its own bow is named" {
   }
 
   expect hidden > 0
+}
+
+test "a paddle that rests on the line isn't timed by the edge of the picture" {
+  waiting = Boat {
+    lane: 1,
+    start: 0.1,
+    speeds: [SpeedPoint { at: 2, speed: 0 }, SpeedPoint { at: 2.5, speed: 3 }],
+    hull: Hull { length: 1.5 },
+    rhythm: [RhythmPoint { at: 0, strokes_per_minute: 0 }],
+    phase: 0.07,
+  }
+
+  expect answer_to(race_of([waiting])) == """
+    Photo finish
+    1st    lane 1    2.183 s
+           Its paddle is on the line as the picture starts, which doesn't count.
+
+    """
+}
+
+test "a paddle that reaches the line before its bow is timed" {
+  // With the paddle held still, its blade's tip is 0.54 m ahead of the bow.
+  rhythm = [RhythmPoint { at: 0, strokes_per_minute: 0 }]
+  short = Boat {
+    ..steady(1, 2, speed: 2),
+    hull: Hull { length: 1.5 },
+    rhythm: copy rhythm[..],
+    phase: 0.07,
+  }
+
+  expect answer_to(race_of([short]))
+    .contains("Its paddle reached the line at 0.730 s, which doesn't count.")
 }
