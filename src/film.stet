@@ -37,6 +37,10 @@ pub fn frame(world: Scene, arrivals: [Int]) -> Film {
     }
   }
 
+  // A race is only refused for the reason that's given.
+  claim (fails :no_finisher) == arrivals.is_empty()
+  claim if fails :too_wide(width) { width > 30_000 }
+
   some_arrival = arrivals.first() else fail Unframed.no_finisher
   var busy = Film { first: some_arrival, last: some_arrival }
   for column in arrivals { busy.include(column) }

@@ -35,6 +35,15 @@ test "a bad race file is refused, with the place of the mistake" with scenarios 
   })
 }
 
+test "a command that's refused saves nothing" with scenarios {
+  options = each("--boats 2", "--boats 10", "--lesson luck")
+  with_tool(() => {
+    result = run_command("close 7 {options} -o heat")
+    expect result.exit_code == 2 and result.stdout == ""
+    expect read_file("heat/practice.svg") is none
+  })
+}
+
 test "a folder that can't be made is reported" with scenarios {
   with_tool(() => {
     result = run_command("draw duel.json -o duel.json/heat")
@@ -45,6 +54,11 @@ test "a folder that can't be made is reported" with scenarios {
 test "a race that can't be pictured is refused, and nothing is saved" with scenarios {
   (from, to, message) = each(
     (`"seconds":3`, `"seconds":0.5`, "no bow reaches the line while the camera runs"),
+    (
+      `"column_ms":2,"seconds":3},"boats":[`,
+      `"column_ms":0.1},"boats":[{"lane":3,"start":15,"speeds":[{"at":0,"speed":5}]},`,
+      "the picture would be 30571 columns wide, and the most is 30000: raise the camera's column_ms, or lower its seconds",
+    ),
     (
       `"lane":2`,
       `"lane":20`,

@@ -30,5 +30,19 @@ test "the camera's last column counts, and nothing after it" {
   expect arrival(5.001, [(0, 5)], camera) is none
 }
 
+test "a time is printed exactly, to the end of the longest run" (
+  column_ms: race.ColumnMs,
+  drawn: Size,
+) {
+  camera = Camera { column_ms, seconds: 3600 }
+  early = drawn % (last_column(camera) + 1)
+  for column in [early, last_column(camera) - early] {
+    tenths = column * column_ms.units
+    exact = "{tenths / 10_000}.{(tenths % 10_000).zero_pad(4)}"
+    expect clock_text(camera, column)
+      == if column_ms.units % 10 == 0 { exact[..exact.size - 1] } else { exact[..] }
+  }
+}
+
 expect clock_text(Camera {}, 1002) == "1.002"
 expect clock_text(Camera { column_ms: 2.5 }, 3) == "0.0075"
