@@ -130,18 +130,12 @@ pub fn Ramp.total(self, tick: Int) -> Int {
   claim area(@points, tick).rounds_down_to(result)
 
   started = @legs.partition_point(leg => leg.start <= tick)
-  spec next = started - 1 + skipped(@points)
-  prove started > 0 and @legs[started - 1].leads_to(@points, next)
-  prove next == 0 or @points[next - 1].tick <= tick
-  prove started == @legs.size or @legs[started].leads_to(@points, next + 1)
-  prove next == @points.size or tick < @points[next].tick
-  prove every i in 0..next { @points[i].tick <= tick }
-  prove (@points.find_where(point => point.tick > tick) else @points.size) == next
   double = @legs[started - 1].double_total(tick)
-  proof leg_has_the_area(@legs[started - 1], @points, next, tick, double)
+  proof leg_has_the_area(@legs[started - 1], @points, started - 1 + skipped(@points), tick, double)
   double.floor_div(2)
 }
 
+// Rounding a leg's doubled total down, and then its half, is the same as rounding the area once.
 proof fn leg_has_the_area(leg: Leg, points: [Point], next: Int, tick: Int, double: Int) {
   require leg.leads_to(points, next) and leg.duration > 0
   require (points.find_where(point => point.tick > tick) else points.size) == next
@@ -151,7 +145,6 @@ proof fn leg_has_the_area(leg: Leg, points: [Point], next: Int, tick: Int, doubl
   exact = area(points, tick)
   doubled = leg.double_area(tick)
   if next == 0 {
-    prove doubled.numerator == 2 * exact.numerator * leg.duration and exact.denominator == 1
     prove double == 2 * exact.numerator
   } else {
     prove exact.numerator == doubled.numerator and exact.denominator == 2 * doubled.denominator
@@ -180,14 +173,10 @@ pub proof fn area_is_within(points: [Point], tick: Int, low: Int, high: Int) {
       span = to.tick - from.tick
       elapsed = tick - from.tick
       weighted = from.rate * (to.tick - tick) + to.rate * elapsed
-      prove low * span <= weighted <= high * span
       prove 2 * low * span <= from.rate * span + weighted <= 2 * high * span
       prove 2 * low * span * elapsed
         <= (from.rate * span + weighted) * elapsed
         <= 2 * high * span * elapsed
-      prove 2 * low * from.tick * span
-        <= double_area(points[..passed]) * span
-        <= 2 * high * from.tick * span
     }
   }
 }

@@ -192,6 +192,8 @@ pub fn of_bow(world: Scene, film: Film, boat: Kayak, arrival: Int) -> Sight {
   found = window(arrival, film, column => spot.is_covered(world, column))
   covered_column = min(arrival, found.latest - 1)
   hidden_by = if found.is_hidden() { spot.blockers(world, covered_column) } else { [] }
+
+  // These restate `window`'s claims in terms of the rays.
   prove found.is_hidden()
     == (is_spot_covered(world, bow, boat.lane, arrival)
       or is_spot_covered(world, bow, boat.lane, arrival - 1))
@@ -202,27 +204,15 @@ pub fn of_bow(world: Scene, film: Film, boat: Kayak, arrival: Int) -> Sight {
   prove found.earliest == film.first
     or not is_spot_covered(world, bow, boat.lane, found.earliest - 1)
   prove found.latest == film.last + 1 or not is_spot_covered(world, bow, boat.lane, found.latest)
-  prove covered_column
-    == if is_spot_covered(world, bow, boat.lane, arrival) { arrival } else { arrival - 1 }
-  prove fills_pixel(world, bow, spot.rows[spot.rows.size / 2])
-  prove if found.is_hidden() { is_spot_covered(world, bow, boat.lane, covered_column) }
   proof something_covers(world, bow, boat.lane, covered_column, spot.rows[0])
-  prove if found.is_hidden() {
-    any by: Lane { hidden_by.has(by) }
-  }
 
   Sight { window: found, hidden_by, row: spot.rows[spot.rows.size / 2] }
 }
 
+// A spot that's covered has a lane to name, as long as the bow fills a row.
 proof fn something_covers(world: Scene, bow: Shape, lane: Lane, column: Int, row: Int) {
   require 0 <= row < world.camera.rows and fills_pixel(world, bow, row)
   claim if is_spot_covered(world, bow, lane, column) {
     any by: Lane { is_in_the_way(world, bow, lane, column, by) }
-  }
-
-  prove every ray in world.rays(row) {
-    if lane_in_front(world.view(column), ray, bow, lane) is some(by) {
-      is_in_the_way(world, bow, lane, column, by)
-    }
   }
 }
