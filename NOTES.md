@@ -4,6 +4,7 @@
 - **Is a hidden bow always unsettled?** Sometimes no rival is near a hidden bow, so a judge could work out its place anyway. SPEC.md makes no exception, so the answer still says that the picture alone cannot settle it.
 - **What about the boats around a hidden bow?** A bow in plain view has no certain place either if a hidden bow may have crossed on either side of it. SPEC.md is silent, and the answer calls that place unsettled too.
 - **Does a crossing between two columns count?** The camera only knows its columns. A bow that pokes over the line and is back behind it by the next column hasn't crossed.
+- **Can the picture settle a DNF?** A boat that never finishes may be out of sight behind one that stops on the line. It has no place, so it's listed as DNF with no `?`, and casts no doubt on the others.
 
 ## Rules that must always hold
 1. A place goes by the first time that the bow reaches the line. A paddle never wins or loses a place.
@@ -18,9 +19,11 @@
 - Tied boats share the higher place, and the next place is skipped: 1, 2, 2, 4.
 - A bow is in view if one whole pixel of it is. It's also hidden if its spot was covered in the column before, since it could have arrived then.
 - A paddler or a paddle can hide a bow as a hull can, and so can the boat's own paddle. A hidden bow still gets its true place, with a `?`.
+- The lanes that a bow is said to be behind are the nearest ones in the way as it arrives, or in the column before if it's clear by then. Others may cover its spot during the rest of the times that are given, which never start before the picture does.
+- A paddle's time is its first in the picture. One that's already on the line as the picture starts is given no time.
 - A boat that doesn't reach the line while the camera runs is listed as DNF.
 - A race is refused if no boat finishes, if the picture would be too wide, or if a finisher's bow is smaller than a pixel. So is a file with an unknown field.
 - The picture ends soon after the last boat stops moving across the line, so one that stops on the line runs off the edge.
 - Lanes 11 to 20 have the same colors as lanes 1 to 10.
 - A seed's race also depends on `--boats` and `--lesson`. Its first two places can always be settled from the picture.
-- A run that's cut short may leave a practice picture with no answer, but never with another race's.
+- A run that's cut short may leave a practice picture with no answer, but never with another race's. Two runs into one folder take turns to save.
