@@ -47,9 +47,11 @@ fn draw(heat: Race, output: Output) {
   }
 
   claim if output.quiet { print never called }
+  claim if succeeds and not output.quiet { print returned _ }
   claim never uses Stdout except [print]
 
-  // Each picture goes in its own file.
+  // Both pictures are saved, and neither in place of the other.
+  claim if succeeds { save returned _ }
   claim before save(_, practice, marked_answer) {
     Sheet.practice returned practice and answer_sheet.page returned marked_answer
   }
