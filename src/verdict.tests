@@ -1,5 +1,5 @@
-import ./race { Boat, Camera, Hull, Rhythm }
-import ./samples { race_of, steady }
+import ./race { Boat, Camera, Hull, Rhythm, SpeedPoint }
+import ./samples { low_camera, race_of, steady }
 
 fn summary(heat: Race) -> Text {
   verdict = judge(heat)
@@ -23,6 +23,37 @@ test "a bow in plain view is unsettled if a hidden one may be on either side of 
   expect summary(with_hidden_bow(steady(6, 5.01))) == "1:1 2:2? 3:6?"
   expect summary(with_hidden_bow(steady(6, 5))) == "1:1 2:2? 2:6?"
   expect summary(with_hidden_bow(steady(6, 4.99))) == "1:1 2:6? 3:2?"
+}
+
+// Out to 3.4 m, back to 1.2 m, and on again.
+const backs_up: race.Speeds = [
+  SpeedPoint { at: 0.8, speed: 4 },
+  SpeedPoint { at: 1, speed: -4 },
+  SpeedPoint { at: 1.5, speed: -4 },
+  SpeedPoint { at: 1.7, speed: 5 },
+]
+
+// It waits 2.75 m on, from 0.6 s to 2.5 s.
+const pauses: race.Speeds = [
+  SpeedPoint { at: 0.5, speed: 5 },
+  SpeedPoint { at: 0.6, speed: 0 },
+  SpeedPoint { at: 2.5, speed: 0 },
+  SpeedPoint { at: 2.6, speed: 5 },
+]
+
+// In the picture, lane 3 arrives at 1.7 s and lane 2 at 2.08 s, both in open water.
+test "a bow that crosses and backs out unseen leaves the boats that seem to beat it unsettled" {
+  tall = Boat { ..steady(1, 2), hull: Hull { height: 0.5 } }
+  unseen = Boat { lane: 2, start: 3.2, speeds: backs_up }
+  heat = race_of([tall, unseen, steady(3, 8.5), steady(4, 18)], low_camera)
+  expect summary(heat) == "1:1? 2:2? 3:3? 4:4"
+}
+
+// Lane 1's paddler waits on the line, right in front of the camera.
+test "a boat that passes wholly unseen leaves every later place unsettled" {
+  waiting = Boat { lane: 1, start: 0.1, speeds: pauses, hull: Hull { height: 0.5 } }
+  heat = race_of([waiting, steady(2, 5), steady(3, 20)], Camera { ..low_camera, distance: 2 })
+  expect summary(heat) == "1:1? 2:2? 3:3?"
 }
 
 test "a tie in plain view is settled" {
