@@ -64,6 +64,19 @@ pub spec fn is_in_the_way(world: Scene, bow: Shape, lane: Lane, column: Int, by:
   }
 }
 
+// Whether this column shows that a boat has reached the line: its hull is there, and a whole pixel
+// is of that hull or its crew. A paddle shows nothing, since it can be ahead of the bow.
+pub spec fn is_shown(world: Scene, boat: Kayak, column: Int) -> Bool {
+  opaque
+  boat.hull_slice(column) is not none and any row in 0..world.camera.rows {
+    every ray in world.rays(row) {
+      world.view(column).cast(ray) is some(seen)
+        and seen.lane == boat.lane
+        and not seen.part.is_paddle()
+    }
+  }
+}
+
 // The rows that a bow fills completely as it arrives, if nothing is in the way.
 type Spot { lane: Lane, bow: Shape, rows: List<Int> }
 

@@ -137,3 +137,27 @@ pub fn judge(heat: Race) -> Verdict {
 
   Verdict { film: frame, finishes }
 }
+
+// A trainee is never expected to count a boat that the picture hasn't shown. For a place with no ?,
+// each boat that's ahead of it arrived in view, or was seen on the line before this one arrived.
+pub proof fn a_settled_place_follows_only_what_was_seen(heat: Race) {
+  claim if judge(heat) returns answer {
+    every entry in answer.finishes {
+      if entry is some(finish) and answer.is_settled(finish) {
+        every i, other in answer.finishes {
+          if other is some(ahead) and ahead.standing.column < finish.standing.column {
+            is_seen_before(heat, i, ahead.standing.column, finish.standing.column)
+          }
+        }
+      }
+    }
+  }
+}
+
+spec fn is_seen_before(heat: Race, index: Int, arrival: Int, deadline: Int) -> Bool {
+  world = Scene(heat)
+  boat = world.kayaks.get(index) else return false
+  bow = boat.hull_slice(arrival) else return false
+  not sight.is_spot_covered(world, bow, boat.lane, arrival)
+    or any column in arrival..deadline { sight.is_shown(world, boat, column) }
+}

@@ -1,3 +1,4 @@
+import random
 import ./race { Boat, Camera, Hull, Rhythm, SpeedPoint }
 import ./samples { low_camera, race_of, steady }
 
@@ -54,6 +55,63 @@ test "a boat that passes wholly unseen leaves every later place unsettled" {
   waiting = Boat { lane: 1, start: 0.1, speeds: pauses, hull: Hull { height: 0.5 } }
   heat = race_of([waiting, steady(2, 5), steady(3, 20)], Camera { ..low_camera, distance: 2 })
   expect summary(heat) == "1:1? 2:2? 3:3?"
+}
+
+// Returns the column in which each lane's boat first shows, leaving out its paddle.
+fn first_sightings(world: Scene, photo: Film) -> Map<Lane, Int> {
+  var sightings = Map<Lane, Int>()
+  for column in photo.first..=photo.last {
+    view = world.view(column)
+    for row in 0..world.camera.rows {
+      for ray in world.rays(row) {
+        seen = view.cast(ray) else continue
+        if not seen.part.is_paddle() { _ = sightings.get_or_insert(seen.lane, column) }
+      }
+    }
+  }
+
+  sightings
+}
+
+// It covers 5 m, then carries on, waits or backs up for a second, and then goes ahead again.
+fn wanderer(edit rng: random.Rng, lane: Lane) -> Boat {
+  between = race.Speed(rng.choice([-10, -5, 0, 5, 5]) else panic("there's a choice"))
+  Boat {
+    lane,
+    start: race.StartDistance.units(rng.between(1500 * lane, 1500 * lane + 2500)),
+    speeds: [
+      SpeedPoint { at: 1, speed: 5 },
+      SpeedPoint { at: 1.1, speed: between },
+      SpeedPoint { at: 2, speed: between },
+      SpeedPoint { at: 2.1, speed: 5 },
+    ],
+    // Nearer decks tend to be higher, so that they hide more.
+    hull: Hull { height: race.DeckHeight.units(rng.between(150, 200) + 300 / lane) },
+    phase: race.Phase.units(rng.below(1000)),
+  }
+}
+
+// Generated numbers lean toward their ends, so a seed spreads the boats out.
+test "a trainee who goes by what the picture shows gets every settled place right" (seed: Int) {
+  var rng = random.new(seed), boats = List<Boat>()
+  for lane in 1..=3 { boats.push(wanderer(edit rng, lane)) }
+  boats.push(steady(4, race.StartDistance(rng.between(5, 20))))
+  heat = race_of(boats, Camera {
+    column_ms: 20,
+    seconds: 6,
+    distance: race.CameraDistance(rng.between(2, 40)),
+    height: race.CameraHeight.units(rng.between(500, 800)),
+    rows: 200,
+  })
+
+  answer = judge(heat)
+  sightings = first_sightings(Scene(heat), answer.film)
+  for finish in answer.in_order().filter(finish => answer.is_settled(finish)) {
+    column = finish.standing.column
+    expect sightings.get(finish.lane) == column
+    expect finish.standing.place == 1 + sightings.count((_, other) => other < column)
+    expect finish.standing.is_tied == (sightings.count((_, other) => other == column) > 1)
+  }
 }
 
 test "a tie in plain view is settled" {
