@@ -9,8 +9,8 @@
 ## Rules that must always hold
 1. A place goes by the first time that the bow reaches the line. A paddle never wins or loses a place.
 2. Boats that arrive in the same time column are tied, and no others are.
-3. The answer never claims that the picture settles a place when the bow is hidden.
-4. The picture agrees with the answer: every finisher is in it, and a bow first shows in the column that the answer marks.
+3. The answer never claims that the picture settles a place when the bow is hidden, or when a boat ahead of it has yet to be seen.
+4. The picture agrees with the answer: every finisher's column is in it, and a bow in view first shows in the column that the answer marks.
 5. The practice picture doesn't give the answer away.
 6. A seed always gives the same race, and that race is close.
 
@@ -18,6 +18,7 @@
 - Column 0 is taken at time 0. A bow exactly on the line has arrived, and a time is its column's, so times are rounded up.
 - Tied boats share the higher place, and the next place is skipped: 1, 2, 2, 4.
 - A bow is in view if one whole pixel of it is. It's also hidden if its spot was covered in the column before, since it could have arrived then.
+- A hidden bow could have arrived at any time until its spot is clear and the picture has shown a whole pixel of its hull or crew. A paddle or a reflection doesn't count. If that never happens, every later place gets a `?`.
 - A paddler or a paddle can hide a bow as a hull can, and so can the boat's own paddle. A hidden bow still gets its true place, with a `?`.
 - The lanes that a bow is said to be behind are the nearest ones in the way as it arrives, or in the column before if it's clear by then. Others may cover its spot during the rest of the times that are given, which never start before the picture does.
 - A paddle's time is its first in the picture. One that's already on the line as the picture starts is given no time.

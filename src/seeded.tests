@@ -63,6 +63,13 @@ test "any lane can win, and the order in the file gives nothing away" {
   expect winners.size == 6
 }
 
+// Lane 4's raked tip is behind lane 3's blade. Water shows above the blade, at the tip's height,
+// just before lane 5 arrives, but nothing of lane 4 shows until 11 ms after.
+test "a bow in view isn't settled behind one that has yet to show" {
+  heat = invent(1, 9, :hidden)
+  expect wording.report(heat, verdict.judge(heat)).contains("6th?   lane 5    2.607 s")
+}
+
 // Trainers pass seeds to each other, so a change that breaks this test changes their lessons.
 test "a seed keeps its race from one version to the next" {
   heat = invent(7, 3, none)

@@ -15,17 +15,43 @@ pub fn Window.has(self, column: Int) -> Bool { @earliest <= column <= @latest }
 
 // To time a bow, a judge has to see that it's there in one column, and that it isn't in the column
 // before. Otherwise it could have arrived at any time while its spot was covered, or just after.
-fn window(arrival: Int, film: Film, is_covered: pure fn(Int) -> Bool) -> Window {
+// The boat may not be there to see by then, so the doubt lasts until some of it has been shown too.
+fn window(
+  arrival: Int,
+  film: Film,
+  is_covered: pure fn(Int) -> Bool,
+  shows_boat: pure fn(Int) -> Bool,
+) -> Window {
   require film.first < arrival <= film.last
   claim result.has(arrival) and film.first <= result.earliest and result.latest <= film.last + 1
   claim result.is_hidden() == (is_covered(arrival) or is_covered(arrival - 1))
-  claim every column in result.earliest..result.latest { is_covered(column) }
+  claim (result.latest > arrival) == is_covered(arrival)
+  claim every column in result.earliest..arrival { is_covered(column) }
+  claim every column in arrival..result.latest {
+    is_covered(column) or every earlier in arrival..=column { not shows_boat(earlier) }
+  }
+
   claim result.earliest == film.first or not is_covered(result.earliest - 1)
   claim result.latest == film.last + 1 or not is_covered(result.latest)
+  claim if arrival < result.latest <= film.last {
+    any column in arrival..=result.latest { shows_boat(column) }
+  }
 
-  var earliest = arrival, latest = arrival
+  var earliest = arrival, latest = arrival, was_shown = not is_covered(arrival)
   while earliest > film.first and is_covered(earliest - 1) { earliest -= 1 }
-  while latest <= film.last and is_covered(latest) { latest += 1 }
+  while latest <= film.last {
+    invariant latest == arrival or is_covered(arrival)
+    invariant was_shown
+      == (not is_covered(arrival) or any column in arrival..latest { shows_boat(column) })
+    invariant every column in arrival..latest {
+      is_covered(column) or every earlier in arrival..=column { not shows_boat(earlier) }
+    }
+
+    was_shown = was_shown or shows_boat(latest)
+    if was_shown and not is_covered(latest) { break }
+    latest += 1
+  }
+
   Window { earliest, latest }
 }
 
@@ -66,14 +92,14 @@ pub spec fn is_in_the_way(world: Scene, bow: Shape, lane: Lane, column: Int, by:
 
 // Whether this column shows that a boat has reached the line: its hull is there, and a whole pixel
 // is of that hull or its crew. A paddle shows nothing, since it can be ahead of the bow.
-pub spec fn is_shown(world: Scene, boat: Kayak, column: Int) -> Bool {
-  opaque
-  boat.hull_slice(column) is not none and any row in 0..world.camera.rows {
-    every ray in world.rays(row) {
-      world.view(column).cast(ray) is some(seen)
-        and seen.lane == boat.lane
-        and not seen.part.is_paddle()
-    }
+pub fn is_shown(world: Scene, boat: Kayak, column: Int) -> Bool {
+  if boat.hull_slice(column) is none { return false }
+
+  view = world.view(column)
+  any row in 0..world.camera.rows {
+    world.rays(row).all(
+      ray => view.cast(ray) is some(seen) and seen.lane == boat.lane and not seen.part.is_paddle()
+    )
   }
 }
 
@@ -171,11 +197,20 @@ pub spec fn Sight.is_true_of(self, world: Scene, film: Film, boat: Kayak, arriva
 
   fills_pixel(world, bow, @row)
     and @window.is_hidden() == (covered_on_arrival or covered_just_before)
-    // The window is the whole time for which the spot is covered, and the column after.
     and film.first <= earliest <= arrival <= latest <= film.last + 1
-    and (every column in earliest..latest { is_spot_covered(world, bow, boat.lane, column) })
+    // The window opens when the spot is covered.
+    and (every column in earliest..arrival { is_spot_covered(world, bow, boat.lane, column) })
     and (earliest == film.first or not is_spot_covered(world, bow, boat.lane, earliest - 1))
+    // It closes as soon as the spot is clear and the boat has been shown.
+    and (latest > arrival) == covered_on_arrival
+    and (every column in arrival..latest {
+      is_spot_covered(world, bow, boat.lane, column)
+        or every earlier in arrival..=column { not is_shown(world, boat, earlier) }
+    })
     and (latest == film.last + 1 or not is_spot_covered(world, bow, boat.lane, latest))
+    and (if arrival < latest <= film.last {
+      any column in arrival..=latest { is_shown(world, boat, column) }
+    })
     // The lanes that are named are just those in the way.
     and @hidden_by.is_empty() == not @window.is_hidden()
     and every by: Lane {
@@ -202,7 +237,12 @@ pub fn of_bow(world: Scene, film: Film, boat: Kayak, arrival: Int) -> Sight {
   bow = boat.hull_slice(arrival) else panic("no hull is short enough to pass between two columns")
   spot = Spot(world, boat.lane, bow)
   if spot.rows.is_empty() { fail TooSmall { lane: boat.lane } }
-  found = window(arrival, film, column => spot.is_covered(world, column))
+  found = window(
+    arrival,
+    film,
+    column => spot.is_covered(world, column),
+    column => is_shown(world, boat, column),
+  )
   covered_column = min(arrival, found.latest - 1)
   hidden_by = if found.is_hidden() { spot.blockers(world, covered_column) } else { [] }
 
@@ -210,8 +250,11 @@ pub fn of_bow(world: Scene, film: Film, boat: Kayak, arrival: Int) -> Sight {
   prove found.is_hidden()
     == (is_spot_covered(world, bow, boat.lane, arrival)
       or is_spot_covered(world, bow, boat.lane, arrival - 1))
-  prove every column in found.earliest..found.latest {
+  prove (found.latest > arrival) == is_spot_covered(world, bow, boat.lane, arrival)
+  prove every column in found.earliest..arrival { is_spot_covered(world, bow, boat.lane, column) }
+  prove every column in arrival..found.latest {
     is_spot_covered(world, bow, boat.lane, column)
+      or every earlier in arrival..=column { not is_shown(world, boat, earlier) }
   }
 
   prove found.earliest == film.first

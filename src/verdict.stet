@@ -143,20 +143,24 @@ pub fn judge(heat: Race) -> Verdict {
 pub proof fn a_settled_place_follows_only_what_was_seen(heat: Race) {
   claim if judge(heat) returns answer {
     every entry in answer.finishes {
-      if entry is some(finish) and answer.is_settled(finish) {
-        every i, other in answer.finishes {
-          if other is some(ahead) and ahead.standing.column < finish.standing.column {
-            is_seen_before(heat, i, ahead.standing.column, finish.standing.column)
-          }
+      every i, other in answer.finishes {
+        if entry is some(finish)
+            and answer.is_settled(finish)
+            and other is some(ahead)
+            and ahead.standing.column < finish.standing.column {
+          is_seen_before(
+            Scene(heat),
+            Scene(heat).kayaks[i],
+            ahead.standing.column,
+            finish.standing.column,
+          )
         }
       }
     }
   }
 }
 
-spec fn is_seen_before(heat: Race, index: Int, arrival: Int, deadline: Int) -> Bool {
-  world = Scene(heat)
-  boat = world.kayaks.get(index) else return false
+spec fn is_seen_before(world: Scene, boat: Kayak, arrival: Int, deadline: Int) -> Bool {
   bow = boat.hull_slice(arrival) else return false
   not sight.is_spot_covered(world, bow, boat.lane, arrival)
     or any column in arrival..deadline { sight.is_shown(world, boat, column) }

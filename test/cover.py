@@ -7,7 +7,7 @@ streak, and wherever the streak is broken, another boat is in front of its spot.
 from fractions import Fraction
 
 import races
-from reading import Page, column_time, draw, past_line
+from reading import Page, column_time, draw, is_painted, past_line
 
 IN_PLACE = Fraction("0.05")  # A held bow is in place by this time.
 
@@ -53,6 +53,27 @@ def spot_of(race, boat, past):
     }
 
 
+def first_sightings(race, boat, answer, card):
+    """Returns the first column, from its arrival on, with a pixel of the boat's color that no rival
+    covers. That may be part water, so it also returns the first with one that's well inside it."""
+    paint = bytes.fromhex(card.color[1:])
+    alone = redraw(race, [boat])
+
+    def shows(column, row, margin):
+        rows = range(row - margin, row + margin + 1)
+        return answer.pixel(column, row) == alone.pixel(column, row) and all(
+            is_painted(alone.pixel(column, each), paint) for each in rows
+        )
+
+    def first(margin):
+        columns = range(card.column, min(alone.last, answer.last) + 1)
+        rows = range(1, len(answer.lines) - 1)
+        found = (column for column in columns if any(shows(column, row, margin) for row in rows))
+        return next(found, answer.last + 1)
+
+    return first(0), first(1)
+
+
 def check_bow(race, answer, card):
     [boat] = [boat for boat in race["boats"] if boat["lane"] == card.lane]
     rivals = [other["lane"] for other in race["boats"] if other is not boat]
@@ -85,9 +106,15 @@ def check_bow(race, answer, card):
         assert not showing(answer, card.column - 1)
         return
 
-    # Within those times, each pixel is covered. A held bow can't show its own paddle passing, so
-    # that's found by drawing the boat alone, with its paddle moving and with it stowed.
-    gaps = [(column, row) for column in range(earliest, latest) for row in showing(field, column)]
+    # The times don't end until the picture has shown that the boat got there.
+    glimpse, sighting = first_sightings(race, boat, answer, card)
+    assert glimpse <= latest
+
+    # Within those times, each pixel is covered, except while the boat has arrived and is yet to be
+    # seen. A held bow can't show its own paddle passing, so that's found by drawing the boat alone,
+    # with its paddle moving and with it stowed.
+    columns = [*range(earliest, card.column), *range(sighting, latest)]
+    gaps = [(column, row) for column in columns for row in showing(field, column)]
     if gaps:
         moving, stowed = redraw(race, [boat]), redraw(race, [{**boat, **STOWED}])
         assert all(moving.pixel(*gap) != stowed.pixel(*gap) for gap in gaps)

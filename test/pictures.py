@@ -4,18 +4,9 @@ out in exact fractions."""
 import re
 
 import races
-from reading import SVG, Page, arrival, draw, run
+from reading import SVG, Page, arrival, draw, is_painted, run
 
 CANNOT_SETTLE = "The picture alone cannot settle this place."
-
-
-def hue(color):
-    light = [((value / 255 + 0.055) / 1.055) ** 2.4 for value in color]
-    return [part / sum(light) for part in light]
-
-
-def is_painted(pixel, paint):
-    return all(abs(a - b) < 0.05 for a, b in zip(hue(pixel), hue(paint)))
 
 
 def check_places(race, cards):

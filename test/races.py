@@ -24,6 +24,7 @@ STEADY = [(0, 5)]
 BACKS_UP = [(0, 4), (0.8, 4), (1, -4), (1.5, -4), (1.7, 5)]  # out to 3.4 m, and back to 1.2 m
 STOPS = [(0, 4), (0.5, 4), (1.5, 0)]  # after 4 m
 STARTS_BACKWARD = [(0.2, -1), (1, 5)]
+PAUSES = [(0.5, 5), (0.6, 0), (2.5, 0), (2.6, 5)]  # after 2.75 m
 TALL = {"height": 0.4}
 PLAYBOAT = {"length": 1.5, "beam": 0.66, "height": 0.3, "nose": "round"}
 
@@ -46,6 +47,18 @@ WRITTEN = [
         height=0.5,
     ),
     race("Hidden, and then backs out", [boat(1, 2, STEADY), boat(2, 3, BACKS_UP)], height=1),
+    race(
+        "Over and back out of sight",
+        [boat(1, 2, STEADY, hull={"height": 0.5}), boat(2, 3.2, BACKS_UP), boat(3, 8.5, STEADY)],
+        height=0.5,
+    ),
+    race(
+        "Right through out of sight",
+        [boat(1, 0.3, PAUSES, hull={"height": 0.5}), boat(2, 5, STEADY), boat(3, 20, STEADY)],
+        height=0.5,
+        distance=2,
+        seconds=5,
+    ),
     race(
         "Over and back between two columns",
         [boat(1, 2.098, [(0, 20), (0.42, -20)]), boat(2, 5, STEADY), boat(3, 15, STEADY)],

@@ -58,6 +58,15 @@ def png_lines(file):
     return [data[y * stride:(y + 1) * stride] for y in range(height)]
 
 
+def hue(color):
+    light = [((value / 255 + 0.055) / 1.055) ** 2.4 for value in color]
+    return [part / sum(light) for part in light]
+
+
+def is_painted(pixel, paint):
+    return all(abs(a - b) < 0.05 for a, b in zip(hue(pixel), hue(paint)))
+
+
 class Page:
     """A saved picture. The photo has the columns from `first` to `last`."""
 
