@@ -90,3 +90,13 @@ test "a paddle that reaches the line before its bow is timed" {
   expect answer_to(race_of([short]))
     .contains("Its paddle reached the line at 0.730 s, which doesn't count.")
 }
+
+// The last column is at 0.99 s, and lane 2 reaches the line at 0.996 s.
+test "a bow that arrives after the last column isn't said to have missed the camera's whole run" {
+  heat = race_of([steady(1, 2), steady(2, 4.98)], Camera { column_ms: 15, seconds: 1, rows: 200 })
+  expect answer_to(heat).ends_with("""
+    DNF    lane 2
+           The bow doesn't reach the line by the camera's last column, at 0.990 s.
+
+    """)
+}
