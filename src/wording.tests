@@ -100,3 +100,20 @@ test "a bow that arrives after the last column isn't said to have missed the cam
 
     """)
 }
+
+type Spare = Int where 0 <= it <= 200  // millimeters
+
+test "a DNF's bow really is short of the line at the time that its remark names" (
+  camera: Camera,
+  spare: Spare,
+) {
+  // At 5 m/s, it starts just near enough to arrive within the camera's seconds.
+  seconds = max(min(camera.seconds, 3), 0.1)
+  boat = steady(1, race.StartDistance.units(5 * seconds.units - spare))
+  brief = Camera { ..camera, seconds }
+  if track.first_crossing(boat, brief) is not none { return }
+
+  [named] = unfinished_remark(brief).words().filter_map(word => word.to_float())
+    else panic("it names one time")
+  expect 5.0 * named < F64(boat.start)
+}
