@@ -22,7 +22,7 @@
 - A paddler or a paddle can hide a bow as a hull can, and so can the boat's own paddle. A hidden bow still gets its true place, with a `?`.
 - The lanes that a bow is said to be behind are the nearest ones in the way as it arrives, or in the column before if it's clear by then. Others may cover its spot during the rest of the times that are given, which never start before the picture does.
 - A paddle's time is its first in the picture. One that's already on the line as the picture starts is given no time.
-- A boat that doesn't reach the line while the camera runs is listed as DNF.
+- A boat that doesn't reach the line by the camera's last column is listed as DNF. That column is the last one within the camera's seconds.
 - A race is refused if no boat finishes, if the picture would be too wide, or if a finisher's bow is smaller than a pixel. So is a file with an unknown field.
 - The picture ends soon after the last boat stops moving across the line, so one that stops on the line runs off the edge.
 - Lanes 11 to 20 have the same colors as lanes 1 to 10.

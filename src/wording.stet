@@ -99,8 +99,9 @@ pub fn unfinished(heat: Race, answer: Verdict) -> List<Boat> {
   heat.boats.filter(boat => not finishers.has(boat.lane)).sorted_by(boat => boat.lane)
 }
 
+// The camera's seconds may run out partway to another column.
 pub fn unfinished_remark(camera: Camera) -> Text {
-  "The bow doesn't reach the line in the {camera.seconds.text().without_trailing_zeros()} s that the camera runs."
+  "The bow doesn't reach the line by the camera's last column, at {time(camera, track.last_column(camera))}."
 }
 
 fn entry(standing: Str, lane: Lane, clock: Str, name: Label, notes: [Text]) -> Text {

@@ -15,7 +15,7 @@ test "ties, and a boat that doesn't finish" {
            Tied with lanes 1 and 3, in the same column.
     4th    lane 5    1.001 s
     DNF    lane 2
-           The bow doesn't reach the line in the 5 s that the camera runs.
+           The bow doesn't reach the line by the camera's last column, at 5.000 s.
 
     """
 }
