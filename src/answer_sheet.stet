@@ -69,12 +69,21 @@ fn close_up(page: Sheet, finish: Finish) -> Text {
 data Card { place: Text, lane: Lane, time: Text, name: Label, remarks: List<Text>, close_up: Text }
 
 fn cards(page: Sheet, heat: Race, answer: Verdict) -> List<Card> {
-  // Each finisher's card, in order, has that boat's own mark, lane and remarks.
-  claim result.size >= answer.in_order().size
+  claim result.size == answer.in_order().size + wording.unfinished(heat, answer).size
+
+  // Each finisher's card, in order, has that boat's own mark, lane, time, name and remarks.
   claim every i, finish in answer.in_order() {
     result[i].lane == finish.lane
       and result[i].place == wording.place(answer, finish)
+      and result[i].time == wording.time(heat.camera, finish.standing.column)
+      and result[i].name == finish.name
       and result[i].remarks.has(wording.cannot_settle) == not answer.is_settled(finish)
+  }
+
+  // The other boats come after them, with no place.
+  claim every i, boat in wording.unfinished(heat, answer) {
+    result[answer.in_order().size + i].lane == boat.lane
+      and result[answer.in_order().size + i].place == "DNF"
   }
 
   finishers = answer.in_order().map(finish => Card {

@@ -70,15 +70,30 @@ fn draw(heat: Race, output: Output) {
   if not output.quiet { print(wording.report(heat, answer)) }
 }
 
+fn practice_file(folder: Path) -> Path { "{folder}/practice.svg" }
+
+fn answer_file(folder: Path) -> Path { "{folder}/answer.svg" }
+
 // The old answer goes first, so that a run that's cut short can't leave it beside a new picture.
 fn save(folder: Path, practice: Str, answer: Str) {
+  // The file that a trainee is given never gets the answer, and no other file is saved.
+  claim before io.save(path, contents, _) {
+    (path == practice_file(folder) and contents == practice)
+      or (path == answer_file(folder) and contents == answer)
+  }
+
+  claim if succeeds {
+    (any io.save(path, _, _) returned _ { path == practice_file(folder) })
+      and any io.save(path, _, _) returned _ { path == answer_file(folder) }
+  }
+
   io.make_folders(folder)
 
   // Two runs into one folder take turns, so that their files don't mix.
   _lock = io.lock("{folder}/")
-  io.remove("{folder}/answer.svg")
-  io.save("{folder}/practice.svg", practice)
-  io.save("{folder}/answer.svg", answer)
+  io.remove(answer_file(folder))
+  io.save(practice_file(folder), practice)
+  io.save(answer_file(folder), answer)
 }
 
 fn print(text: Str) {
@@ -86,6 +101,14 @@ fn print(text: Str) {
 }
 
 fn run(command: Command) {
+  // -q and --out get through to the drawing.
+  claim before draw(_, used) {
+    match command {
+      :draw(_, output) | :close(_, _, output) => identical(used, output)
+      :invent(_, _) => false
+    }
+  }
+
   match command {
     :draw(file, output) => draw(read_race(file.path()), output)
     :close(seed, wish, output) => draw(seeded.invent(seed, wish.boats, wish.lesson), output)

@@ -96,6 +96,7 @@ pub fn judge(heat: Race) -> Verdict {
     every i in 0..heat.boats.size {
       if result.finishes[i] is some(finish) {
         finish.lane == heat.boats[i].lane
+          and finish.name == heat.boats[i].name
           and finish.sight.window.has(finish.standing.column)
           and result.film.first <= finish.standing.column <= result.film.last
       }

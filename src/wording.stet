@@ -125,6 +125,10 @@ pub fn report(heat: Race, answer: Verdict) -> Text {
     )
   }
 
+  claim every boat in unfinished(heat, answer) {
+    result.contains(entry("DNF", boat.lane, "", boat.name, [unfinished_remark(heat.camera)]))
+  }
+
   var text = "{heat.title}\n"
   for finish in answer.in_order() {
     clock = time(heat.camera, finish.standing.column)
