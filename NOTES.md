@@ -1,10 +1,10 @@
 # Notes
 
 ## Open questions
-- **Is a hidden bow always unsettled?** Sometimes no rival is near a hidden bow, so a judge could work out its place anyway. SPEC.md makes no exception, so the answer still says that the picture alone cannot settle it.
+- **Is a hidden bow always unsettled?** Sometimes no rival is near a hidden bow, so a judge could work out its place anyway. SPEC.md makes no exception, so the answer still says that the picture alone cannot settle it. Likewise, its doubt lasts for as long as its spot is covered, even if its paddler has been seen passing above the cover. The alternative is to end it there, which would give later boats fewer `?`s.
 - **What about the boats around a hidden bow?** A bow in plain view has no certain place either if a hidden bow may have crossed on either side of it. SPEC.md is silent, and the answer calls that place unsettled too.
-- **Does a crossing between two columns count?** The camera only knows its columns. A bow that pokes over the line and is back behind it by the next column hasn't crossed.
-- **Can the picture settle a DNF?** A boat that never finishes may be out of sight behind one that stops on the line. It has no place, so it's listed as DNF with no `?`, and casts no doubt on the others.
+- **Does a crossing between two columns count?** The camera only knows its columns. A bow that pokes over the line and is back behind it by the next column hasn't crossed. The alternative is to time it in the next column, where the picture wouldn't show it.
+- **Can the picture settle a DNF?** A boat that never finishes may be out of sight behind one that stops on the line. It has no place, so it's listed as DNF with no `?`, and casts no doubt on the others. So one and the same picture can have the answer `2nd?` or `DNF`, by whether the unseen boat stops just over the line or just short of it. The alternative is `DNF?` when its lane is covered, which needs a rule for how long a cover has to last.
 
 ## Rules that must always hold
 1. A place goes by the first time that the bow reaches the line. A paddle never wins or loses a place.
