@@ -5,7 +5,7 @@ import ./kayak
 import ./race { Boat, Camera, ColumnMs, Hull, Lane, Nose, Race, RhythmPoint, SpeedPoint }
 import ./standings { Standing }
 import ./track
-import ./verdict { Verdict }
+import ./verdict { Finish, Verdict }
 
 pub type FieldSize = Int where 3 <= it <= 9
 
@@ -147,6 +147,52 @@ spec fn is_close(places: [Standing?]) -> Bool {
   }
 }
 
+// A narrow lead in the answer's order is a close race by the standings. The prover's own search for
+// this is too long to rely on.
+proof fn narrow_lead_is_close(places: [Standing?], finishes: [Finish?], order: [Finish]) {
+  require places.size == finishes.size
+    and every i in 0..places.size { finishes[i]?.standing == places[i] }
+  require is_permutation(order, finishes.filter_map(finish => finish))
+  require order.size == finishes.size and order.size >= 2
+  require every finish in order { order[0].standing.column <= finish.standing.column }
+  require order[1].standing.column <= order[0].standing.column + 3
+  claim is_close(places)
+
+  none_is_dropped(finishes)
+  prove every i in 0..places.size {
+    if places[i] is some(boat) {
+      places.count(other => other is some(rival) and rival.column <= boat.column + 3) >= 2
+    }
+  } by {
+    if places[i] is some(boat) {
+      prove finishes[i] is some(mine) and order.has(mine)
+      prove order.count(finish => finish.standing.column <= boat.column + 3) >= 2
+      same_count(places, finishes, boat.column + 3)
+    }
+  }
+}
+
+proof fn none_is_dropped(finishes: [Finish?]) {
+  spec kept = finishes.filter_map(finish => finish).size
+  claim kept <= finishes.size
+  claim if kept == finishes.size {
+    every i in 0..finishes.size { finishes[i] is not none }
+  }
+
+  if finishes.size > 0 { none_is_dropped(finishes[..finishes.size - 1]) }
+}
+
+proof fn same_count(places: [Standing?], finishes: [Finish?], limit: Int) {
+  require places.size == finishes.size
+    and every i in 0..places.size { finishes[i]?.standing == places[i] }
+  claim places.count(other => other is some(rival) and rival.column <= limit)
+    == finishes.filter_map(finish => finish).count(finish => finish.standing.column <= limit)
+
+  if places.size > 0 {
+    same_count(places[..places.size - 1], finishes[..places.size - 1], limit)
+  }
+}
+
 // It uses no clock and no outside randomness, so a seed can only give one race.
 pub fn invent(seed: Int, size: FieldSize, wanted: Lesson?) -> Race uses nothing {
   claim is_close(standings.of_race(result))
@@ -159,6 +205,9 @@ pub fn invent(seed: Int, size: FieldSize, wanted: Lesson?) -> Race uses nothing 
   loop {
     heat = propose(edit rng, seed, size, lesson)
     answer = verdict.judge(heat) catch _ { panic("a proposed race always fits in a picture") }
-    if teaches(answer, lesson) { return heat }
+    if teaches(answer, lesson) {
+      proof narrow_lead_is_close(standings.of_race(heat), answer.finishes, answer.in_order())
+      return heat
+    }
   }
 }
