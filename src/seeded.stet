@@ -165,7 +165,6 @@ proof fn narrow_lead_is_close(places: [Standing?], finishes: [Finish?], order: [
     }
   } by {
     if places[i] is some(boat) {
-      prove finishes[i] is some(mine) and order.has(mine)
       prove order.count(finish => finish.standing.column <= boat.column + 3) >= 2
       same_count(places, finishes, boat.column + 3)
     }

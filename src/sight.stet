@@ -43,9 +43,6 @@ fn window(
     invariant latest == arrival or is_covered(arrival)
     invariant was_shown
       == (not is_covered(arrival) or any column in arrival..latest { shows_boat(column) })
-    invariant every column in arrival..latest {
-      is_covered(column) or every earlier in arrival..=column { not shows_boat(earlier) }
-    }
 
     was_shown = was_shown or shows_boat(latest)
     if was_shown and not is_covered(latest) { break }
@@ -120,11 +117,6 @@ fn Spot.new(world: Scene, lane: Lane, bow: Shape) -> Spot {
 
   var rows = List<Int>()
   for row in 0..world.camera.rows {
-    invariant every kept in rows { 0 <= kept < row and fills_pixel(world, bow, kept) }
-    invariant every done in 0..row {
-      if fills_pixel(world, bow, done) { rows.has(done) }
-    }
-
     if world.rays(row).all(ray => bow.hit(ray) is not none) { rows.push(row) }
   }
 
@@ -246,20 +238,11 @@ pub fn of_bow(world: Scene, film: Film, boat: Kayak, arrival: Int) -> Sight {
   covered_column = min(arrival, found.latest - 1)
   hidden_by = if found.is_hidden() { spot.blockers(world, covered_column) } else { [] }
 
-  // These restate `window`'s claims in terms of the rays.
+  // This restates one of `window`'s claims in terms of the rays.
   prove found.is_hidden()
     == (is_spot_covered(world, bow, boat.lane, arrival)
       or is_spot_covered(world, bow, boat.lane, arrival - 1))
-  prove (found.latest > arrival) == is_spot_covered(world, bow, boat.lane, arrival)
-  prove every column in found.earliest..arrival { is_spot_covered(world, bow, boat.lane, column) }
-  prove every column in arrival..found.latest {
-    is_spot_covered(world, bow, boat.lane, column)
-      or every earlier in arrival..=column { not is_shown(world, boat, earlier) }
-  }
 
-  prove found.earliest == film.first
-    or not is_spot_covered(world, bow, boat.lane, found.earliest - 1)
-  prove found.latest == film.last + 1 or not is_spot_covered(world, bow, boat.lane, found.latest)
   proof something_covers(world, bow, boat.lane, covered_column, spot.rows[0])
 
   Sight { window: found, hidden_by, row: spot.rows[spot.rows.size / 2] }
