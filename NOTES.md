@@ -1,9 +1,6 @@
 # Notes
 
 ## Open questions
-- **Is a hidden bow always unsettled?** Sometimes no rival is near a hidden bow, so a judge could work out its place anyway. SPEC.md makes no exception, so the answer still says that the picture alone cannot settle it. Likewise, its doubt lasts for as long as its spot is covered, even if its paddler has been seen passing above the cover. The alternative is to end it there, which would give later boats fewer `?`s.
-- **What about the boats around a hidden bow?** A bow in plain view has no certain place either if a hidden bow may have crossed on either side of it. SPEC.md is silent, and the answer calls that place unsettled too.
-- **Does a crossing between two columns count?** The camera only knows its columns. A bow that pokes over the line and is back behind it by the next column hasn't crossed. The alternative is to time it in the next column, where the picture wouldn't show it.
 - **Can the picture settle a DNF?** A boat that never finishes may be out of sight behind one that stops on the line. It has no place, so it's listed as DNF with no `?`, and casts no doubt on the others. So one and the same picture can have the answer `2nd?` or `DNF`, by whether the unseen boat stops just over the line or just short of it. The alternative is `DNF?` when its lane is covered, which needs a rule for how long a cover has to last.
 
 ## Rules that must always hold
@@ -16,15 +13,19 @@
 
 ## Other rules
 - Column 0 is taken at time 0. A bow exactly on the line has arrived, and a time is its column's, so times are rounded up.
+- A bow that's over the line and back between two columns hasn't crossed.
 - Tied boats share the higher place, and the next place is skipped: 1, 2, 2, 4.
 - A bow is in view if one whole pixel of it is. It's also hidden if its spot was covered in the column before, since it could have arrived then.
+- A hidden bow is always unsettled, even with no rival near it. Its doubt lasts while its spot is covered, even once its paddler has been seen.
+- A bow in view is unsettled if a hidden one could have arrived in its column.
 - A hidden bow could have arrived at any time until its spot is clear and the picture has shown a whole pixel of its hull or crew. A paddle or a reflection doesn't count. If that never happens, every later place gets a `?`.
 - A paddler or a paddle can hide a bow as a hull can, and so can the boat's own paddle. A hidden bow still gets its true place, with a `?`.
-- The lanes that a bow is said to be behind are the nearest ones in the way as it arrives, or in the column before if it's clear by then. Others may cover its spot during the rest of the times that are given, which never start before the picture does.
+- "Hidden behind" names only a finisher's cover on arrival: the nearest lanes in the way in its column, or in the column before if it's clear by then. Others may cover its spot during the rest of the times that are given, which never start before the picture does.
 - A paddle's time is its first in the picture. One that's already on the line as the picture starts is given no time.
 - A boat that doesn't reach the line by the camera's last column is listed as DNF. That column is the last one within the camera's seconds.
 - A race is refused if no boat finishes, if the picture would be too wide, or if a finisher's bow is smaller than a pixel. So is a file with an unknown field.
 - The picture ends soon after the last boat stops moving across the line, so one that stops on the line runs off the edge.
 - Lanes 11 to 20 have the same colors as lanes 1 to 10.
 - A seed's race also depends on `--boats` and `--lesson`. Its first two places can always be settled from the picture.
+- Any file named practice.svg or answer.svg in the output folder is replaced, whatever it holds.
 - A run that's cut short may leave a practice picture with no answer, but never with another race's. Two runs into one folder take turns to save.
