@@ -117,3 +117,94 @@ test "a DNF's bow really is short of the line at the time that its remark names"
     else panic("it names one time")
   expect 5.0 * named < F64(boat.start)
 }
+
+// It stops after 4 m, at 1.5 s.
+const stops: race.Speeds = [
+  SpeedPoint { at: 0, speed: 4 },
+  SpeedPoint { at: 0.5, speed: 4 },
+  SpeedPoint { at: 1.5, speed: 0 },
+]
+
+fn stopping(lane: Lane, start: race.StartDistance) -> Boat { Boat { lane, start, speeds: stops } }
+
+fn tall(boat: Boat) -> Boat { Boat { ..boat, hull: Hull { height: 0.5 } } }
+
+fn from_the_water(take boats: List<Boat>, seconds: race.Seconds = 3) -> Text {
+  answer_to(race_of(boats, Camera { column_ms: 5, seconds, height: 0.5 }))
+}
+
+// These two races have the same photo.
+test "a boat that stops out of sight is in doubt, whether it's just short or just over" {
+  expect from_the_water([tall(stopping(1, 2)), stopping(2, 4.01)]) == """
+    Photo finish
+    1st?   lane 1    0.500 s
+           The bow is in view, but can't be put before or after what's hidden in lane 2.
+           The picture alone cannot settle this place.
+    DNF?   lane 2
+           The bow doesn't reach the line by the camera's last column, at 3.000 s.
+           Its spot is hidden behind lane 1, so the picture can't rule out an arrival from 0.500 s on.
+           The picture alone cannot settle this place.
+
+    """
+  expect from_the_water([tall(stopping(1, 2)), stopping(2, 3.99)]) == """
+    Photo finish
+    1st?   lane 1    0.500 s
+           The bow is in view, but can't be put before or after what's hidden in lane 2.
+           The picture alone cannot settle this place.
+    2nd?   lane 2    1.430 s
+           The bow is hidden behind lane 1, and could have arrived from 0.500 s on.
+           The picture alone cannot settle this place.
+
+    """
+}
+
+test "unseen DNFs are listed by lane, and cast no doubt on a boat that's home before the cover" {
+  cleo = Boat { ..stopping(3, 4.5), name: "Cleo" }
+  expect from_the_water([tall(stopping(1, 2)), cleo, stopping(2, 4.01), steady(4, 2.45)]) == """
+    Photo finish
+    1st    lane 4    0.490 s
+    2nd?   lane 1    0.500 s
+           The bow is in view, but can't be put before or after what's hidden in lanes 2 and 3.
+           The picture alone cannot settle this place.
+    DNF?   lane 2
+           The bow doesn't reach the line by the camera's last column, at 3.000 s.
+           Its spot is hidden behind lane 1, so the picture can't rule out an arrival from 0.500 s on.
+           The picture alone cannot settle this place.
+    DNF?   lane 3             Cleo
+           The bow doesn't reach the line by the camera's last column, at 3.000 s.
+           Its spot is hidden behind lane 1, so the picture can't rule out an arrival from 0.500 s on.
+           The picture alone cannot settle this place.
+
+    """
+}
+
+test "a DNF is in doubt if the camera stops while a nearer boat is passing" {
+  expect from_the_water([tall(steady(1, 2)), steady(2, 6)], seconds: 1) == """
+    Photo finish
+    1st?   lane 1    0.400 s
+           The bow is in view, but can't be put before or after what's hidden in lane 2.
+           The picture alone cannot settle this place.
+    DNF?   lane 2
+           The bow doesn't reach the line by the camera's last column, at 1.000 s.
+           Its spot is hidden behind lane 1, so the picture can't rule out an arrival from 0.400 s on.
+           The picture alone cannot settle this place.
+
+    """
+}
+
+test "a DNF is sure if the cover has gone by, or if nothing is nearer" {
+  expect from_the_water([tall(steady(1, 2)), stopping(2, 4.01)]) == """
+    Photo finish
+    1st    lane 1    0.400 s
+    DNF    lane 2
+           The bow doesn't reach the line by the camera's last column, at 3.000 s.
+
+    """
+  expect from_the_water([tall(stopping(2, 2)), stopping(1, 4.01)]) == """
+    Photo finish
+    1st    lane 2    0.500 s
+    DNF    lane 1
+           The bow doesn't reach the line by the camera's last column, at 3.000 s.
+
+    """
+}
