@@ -62,6 +62,11 @@ pub fn Kayak.hull_slice(self, column: Int) -> Shape? {
   hull.slice(@hull, @lane_center, @bow(column))
 }
 
+// Returns the slice that the line would cut if the bow were exactly on it.
+pub fn Kayak.tip(self) -> Shape {
+  hull.slice(@hull, @lane_center, 0.0) else panic("a hull starts at its tip")
+}
+
 // Whether the boat is moving, with its hull or the sweep of a paddle across the line.
 pub fn Kayak.is_passing(self, column: Int) -> Bool {
   front = min(@seat(0) - paddler.reach.x, 0.0)

@@ -78,6 +78,14 @@ pub spec fn is_spot_covered(world: Scene, bow: Shape, lane: Lane, column: Int) -
   }
 }
 
+// Whether a boat that doesn't finish has a spot, which is covered from this column to the picture's
+// end. If so, it could have arrived in any of those columns unseen.
+pub spec fn is_covered_to_the_end(world: Scene, film: Film, boat: Kayak, since: Int) -> Bool {
+  film.first <= since <= film.last
+    and (any row in 0..world.camera.rows { fills_pixel(world, boat.tip(), row) })
+    and every column in since..=film.last { is_spot_covered(world, boat.tip(), boat.lane, column) }
+}
+
 // Whether, in this column, something in the lane `by` is in front of any of those pixels.
 pub spec fn is_in_the_way(world: Scene, bow: Shape, lane: Lane, column: Int, by: Lane) -> Bool {
   opaque

@@ -166,3 +166,22 @@ spec fn is_seen_before(world: Scene, boat: Kayak, arrival: Int, deadline: Int) -
   not sight.is_spot_covered(world, bow, boat.lane, arrival)
     or any column in arrival..deadline { sight.is_shown(world, boat, column) }
 }
+
+// A boat that doesn't finish may seem to have, if its spot is covered as the picture ends. Wherever
+// in that cover it arrived, it would be behind every boat whose place has no ?.
+pub proof fn no_unseen_dnf_could_change_a_settled_place(heat: Race, index: Int, arrival: Int) {
+  require 0 <= index < heat.boats.size
+  claim if judge(heat) returns answer {
+    if answer.finishes[index] is none
+        and sight.is_covered_to_the_end(
+          Scene(heat),
+          answer.film,
+          Scene(heat).kayaks[index],
+          arrival,
+        ) {
+      every entry in answer.finishes {
+        if entry is some(finish) and answer.is_settled(finish) { finish.standing.column < arrival }
+      }
+    }
+  }
+}

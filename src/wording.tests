@@ -1,5 +1,8 @@
+import random
+import ./film { Film }
 import ./race { Hull, RhythmPoint, SpeedPoint }
 import ./samples { race_of, steady }
+import ./strip
 
 fn answer_to(heat: Race) -> Text { report(heat, verdict.judge(heat)) }
 
@@ -207,4 +210,45 @@ test "a DNF is sure if the cover has gone by, or if nothing is nearer" {
            The bow doesn't reach the line by the camera's last column, at 3.000 s.
 
     """
+}
+
+fn mark_of(lane: Lane, answer: Str) -> Text {
+  heading = answer.lines().first_where(line => line.words().get(2) == "{lane}")
+  copy heading?.words().first() else panic("every lane is listed")
+}
+
+fn last_pixels(heat: Race, photo: Film) -> List<u32> {
+  column = strip.develop(Scene(heat), Film { first: photo.last, last: photo.last })
+  List.filled_by(column.rows, row => column.pixel(0, row))
+}
+
+// Lane 3 stops a millimeter short of the line in one race, and right on it in the other. This goes
+// by the developed pixels alone, and a seed spreads the boats out.
+test "a picture that ends the same whether or not a boat arrives settles nothing by it" (
+  seed: Int,
+) {
+  var rng = random.new(seed), others = List<Boat>()
+  for lane in [1, 2, 4] {
+    start = race.StartDistance.units(rng.between(500, if lane == 4 { 9000 } else { 3900 }))
+    boat = if lane != 4 and rng.chance(0.7) { stopping(lane, start) } else { steady(lane, start) }
+    others.push(Boat {
+      ..boat,
+      hull: Hull { height: race.DeckHeight.units(rng.between(150, 500)) },
+    })
+  }
+
+  hull = Hull { nose: rng.choice(race.Nose.all) else panic("there's a choice") }
+  height = race.CameraHeight.units(rng.between(500, 2000))
+  camera = Camera { column_ms: 20, seconds: 2, height, rows: 200 }
+  short = race_of(others + [Boat { ..stopping(3, 4.001), hull }], camera)
+  home = race_of(others + [Boat { ..stopping(3, 4), hull }], camera)
+  photo = verdict.judge(short).film
+  if last_pixels(short, photo) != last_pixels(home, photo) { return }
+
+  (if_short, if_home) = (answer_to(short), answer_to(home))
+  expect mark_of(3, if_short) == "DNF?"
+  for boat in others {
+    mark = mark_of(boat.lane, if_short)
+    expect mark.ends_with("?") or mark == mark_of(boat.lane, if_home).trim_suffix("?")
+  }
 }
