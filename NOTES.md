@@ -1,8 +1,5 @@
 # Notes
 
-## Open questions
-- **Can the picture settle a DNF?** A boat that never finishes may be out of sight behind one that stops on the line. It has no place, so it's listed as DNF with no `?`, and casts no doubt on the others. So one and the same picture can have the answer `2nd?` or `DNF`, by whether the unseen boat stops just over the line or just short of it. The alternative is `DNF?` when its lane is covered, which needs a rule for how long a cover has to last.
-
 ## Rules that must always hold
 1. A place goes by the first time that the bow reaches the line. A paddle never wins or loses a place.
 2. Boats that arrive in the same time column are tied, and no others are.
@@ -10,6 +7,7 @@
 4. The picture agrees with the answer: every finisher's column is in it, and a bow in view first shows in the column that the answer marks.
 5. The practice picture doesn't give the answer away.
 6. A seed always gives the same race, and that race is close.
+7. A boat whose spot is covered as the picture ends is never given a sure DNF, and no place is called settled that its arrival during that cover could change.
 
 ## Other rules
 - Column 0 is taken at time 0. A bow exactly on the line has arrived, and a time is its column's, so times are rounded up.
@@ -23,6 +21,9 @@
 - "Hidden behind" names only a finisher's cover on arrival: the nearest lanes in the way in its column, or in the column before if it's clear by then. Others may cover its spot during the rest of the times that are given, which never start before the picture does.
 - A paddle's time is its first in the picture. One that's already on the line as the picture starts is given no time.
 - A boat that doesn't reach the line by the camera's last column is listed as DNF. That column is the last one within the camera's seconds.
+- A DNF's spot is covered or clear by the same rule as a bow's, so its own paddle can hide it. That's judged in the picture's last column, which may be earlier than the camera's.
+- A `DNF?` is listed among the DNFs, by lane. Its remark names the nearest lanes in the way in that last column, and the first column of that unbroken cover, within the picture.
+- Each finisher that's timed in that first column or later gets a `?`, and a bow in view names the DNF's lane among what's hidden.
 - A race is refused if no boat finishes, if the picture would be too wide, or if a finisher's bow is smaller than a pixel. So is a file with an unknown field.
 - The picture ends soon after the last boat stops moving across the line, so one that stops on the line runs off the edge.
 - Lanes 11 to 20 have the same colors as lanes 1 to 10.

@@ -69,7 +69,7 @@ fn close_up(page: Sheet, finish: Finish) -> Text {
 data Card { place: Text, lane: Lane, time: Text, name: Label, remarks: List<Text>, close_up: Text }
 
 fn cards(page: Sheet, heat: Race, answer: Verdict) -> List<Card> {
-  claim result.size == answer.in_order().size + wording.unfinished(heat, answer).size
+  claim result.size == answer.in_order().size + answer.dnfs.size
 
   // Each finisher's card, in order, has that boat's own mark, lane, time, name and remarks.
   claim every i, finish in answer.in_order() {
@@ -81,9 +81,11 @@ fn cards(page: Sheet, heat: Race, answer: Verdict) -> List<Card> {
   }
 
   // The other boats come after them, with no place.
-  claim every i, boat in wording.unfinished(heat, answer) {
-    result[answer.in_order().size + i].lane == boat.lane
-      and result[answer.in_order().size + i].place == "DNF"
+  claim every i, dnf in answer.dnfs {
+    result[answer.in_order().size + i].lane == dnf.lane
+      and result[answer.in_order().size + i].place == wording.dnf_mark(dnf)
+      and result[answer.in_order().size + i].remarks.has(wording.cannot_settle)
+        == (dnf.cover is not none)
   }
 
   finishers = answer.in_order().map(finish => Card {
@@ -95,12 +97,12 @@ fn cards(page: Sheet, heat: Race, answer: Verdict) -> List<Card> {
     close_up: close_up(page, finish),
   })
 
-  finishers + wording.unfinished(heat, answer).map(boat => Card {
-    place: "DNF",
-    lane: boat.lane,
+  finishers + answer.dnfs.map(dnf => Card {
+    place: wording.dnf_mark(dnf),
+    lane: dnf.lane,
     time: "",
-    name: boat.name,
-    remarks: [wording.unfinished_remark(heat.camera)],
+    name: dnf.name,
+    remarks: wording.dnf_remarks(heat.camera, dnf),
     close_up: "",
   })
 }
@@ -142,8 +144,8 @@ pub fn page(base: Sheet, heat: Race, answer: Verdict) -> Text {
 
   for finish in finishers { marks.add(tag(base, answer, finish)) }
   for label in base.labels {
-    if not finishers.any(finish => finish.lane == label.lane) {
-      marks.add(sheet.place_in_box(label, "DNF"))
+    if answer.dnfs.first_where(dnf => dnf.lane == label.lane) is some(dnf) {
+      marks.add(sheet.place_in_box(label, wording.dnf_mark(dnf)))
     }
   }
 

@@ -32,6 +32,14 @@ test "the cards are in finishing order, with names escaped" {
   expect positions.size == 3 and positions.is_sorted()
 }
 
+// Lane 1's paddler is on the line as the camera stops.
+test "a DNF's mark is in its lane's box and on its card" {
+  (_, answer) = pages([steady(1, 12.32), steady(2, 99), steady(6, 99)])
+  expect answer.count(">DNF?<") == 2 and answer.count(">DNF<") == 2
+  expect answer.count("Its spot is hidden behind lane 1,") == 1
+  expect answer.count(wording.cannot_settle) == 1
+}
+
 fn without_photo(svg: Str) -> List<Str> {
   svg.lines().filter(line => not line.starts_with("<image"))
 }

@@ -1,5 +1,5 @@
-// What the picture shows of a bow as it reaches the line. This casts the picture's own rays, so it
-// can't disagree with the picture.
+// What the picture shows of a bow as it reaches the line, or of the spot that one never reaches.
+// This casts the picture's own rays, so it can't disagree with the picture.
 import ./film { Film }
 import ./kayak { Kayak }
 import ./race { Lane }
@@ -12,6 +12,13 @@ pub data Window { earliest: Int, latest: Int }
 pub fn Window.is_hidden(self) -> Bool { @earliest != @latest }
 
 pub fn Window.has(self, column: Int) -> Bool { @earliest <= column <= @latest }
+
+// Returns the first column of the unbroken cover that leads up to `end`, or `end` if there's none.
+fn cover_start(end: Int, film: Film, is_covered: pure fn(Int) -> Bool) -> Int {
+  var start = end
+  while start > film.first and is_covered(start - 1) { start -= 1 }
+  start
+}
 
 // To time a bow, a judge has to see that it's there in one column, and that it isn't in the column
 // before. Otherwise it could have arrived at any time while its spot was covered, or just after.
@@ -37,8 +44,8 @@ fn window(
     any column in arrival..=result.latest { shows_boat(column) }
   }
 
-  var earliest = arrival, latest = arrival, was_shown = not is_covered(arrival)
-  while earliest > film.first and is_covered(earliest - 1) { earliest -= 1 }
+  earliest = cover_start(arrival, film, is_covered)
+  var latest = arrival, was_shown = not is_covered(arrival)
   while latest <= film.last {
     invariant latest == arrival or is_covered(arrival)
     invariant was_shown
@@ -254,6 +261,40 @@ pub fn of_bow(world: Scene, film: Film, boat: Kayak, arrival: Int) -> Sight {
   proof something_covers(world, bow, boat.lane, covered_column, spot.rows[0])
 
   Sight { window: found, hidden_by, row: spot.rows[spot.rows.size / 2] }
+}
+
+// What hides the spot of a boat that doesn't finish, from the column `since` to the picture's end.
+pub data Cover {
+  since: Int,
+  hidden_by: List<Lane>,  // in the last column
+}
+
+// All that a Cover, or the lack of one, says of the picture.
+pub spec fn is_final_cover(world: Scene, film: Film, boat: Kayak, found: Cover?) -> Bool {
+  cover = found else return not is_covered_to_the_end(world, film, boat, film.last)
+  is_covered_to_the_end(world, film, boat, cover.since)
+    and (cover.since == film.first
+      or not is_spot_covered(world, boat.tip(), boat.lane, cover.since - 1))
+    and not cover.hidden_by.is_empty()
+    and every by: Lane {
+      cover.hidden_by.has(by) == is_in_the_way(world, boat.tip(), boat.lane, film.last, by)
+    }
+}
+
+// Returns none if the spot is clear as the picture ends, or is too small to fill a pixel.
+pub fn final_cover(world: Scene, film: Film, boat: Kayak) -> Cover? {
+  require film.first <= film.last
+  claim is_final_cover(world, film, boat, result)
+
+  spot = Spot(world, boat.lane, boat.tip())
+  if spot.rows.is_empty() or not spot.is_covered(world, film.last) { return none }
+
+  proof something_covers(world, boat.tip(), boat.lane, film.last, spot.rows[0])
+
+  Cover {
+    since: cover_start(film.last, film, column => spot.is_covered(world, column)),
+    hidden_by: spot.blockers(world, film.last),
+  }
 }
 
 // A spot that's covered has a lane to name, as long as the bow fills a row.

@@ -3,7 +3,7 @@ import ./film { Film }
 import ./kayak { Kayak }
 import ./race { Label, Lane, Race }
 import ./scene { Scene }
-import ./sight { Sight }
+import ./sight { Cover, Sight }
 import ./standings { Standing }
 
 pub data Finish {
@@ -19,9 +19,17 @@ fn Finish.casts_doubt_on(self, other: Finish) -> Bool {
   @lane != other.lane and @sight.window.is_hidden() and @sight.window.has(other.standing.column)
 }
 
+// A boat that doesn't finish. If it has a cover, the picture can't rule out that it did.
+pub data Dnf { lane: Lane, name: Label, cover: Cover? }
+
+fn Dnf.casts_doubt_on(self, finish: Finish) -> Bool {
+  @cover is some(cover) and cover.since <= finish.standing.column
+}
+
 pub data Verdict {
   film: Film,
   finishes: List<Finish?>,  // one for each of the race's boats
+  dnfs: List<Dnf>,          // the boats that have no finish, by lane
 }
 
 // Returns the finishers by place, and by lane within a tie.
@@ -35,15 +43,19 @@ pub fn Verdict.in_order(self) -> List<Finish> {
   @finishes.filter_map(finish => finish).sorted_by(finish => (finish.standing.place, finish.lane))
 }
 
-// Returns the lanes of the hidden bows that may have arrived before, with or after this one.
+// Returns the lanes of the hidden bows and unseen DNFs that may have arrived before, with or after
+// this one.
 pub fn Verdict.hidden_rivals(self, finish: Finish) -> List<Lane> {
   claim every lane: Lane {
-    result.has(lane) == any entry in @finishes {
-      entry is some(other) and other.lane == lane and other.casts_doubt_on(finish)
-    }
+    result.has(lane)
+      == ((any entry in @finishes {
+        entry is some(other) and other.lane == lane and other.casts_doubt_on(finish)
+      }) or any dnf in @dnfs { dnf.lane == lane and dnf.casts_doubt_on(finish) })
   }
 
-  @in_order().filter(other => other.casts_doubt_on(finish)).map(other => other.lane).sorted()
+  bows = @in_order().filter(other => other.casts_doubt_on(finish)).map(other => other.lane)
+  unseen = @dnfs.filter(dnf => dnf.casts_doubt_on(finish)).map(dnf => dnf.lane)
+  (bows + unseen).sorted()
 }
 
 pub fn Verdict.is_settled(self, finish: Finish) -> Bool {
@@ -64,16 +76,29 @@ pub fn Verdict.is_settled(self, finish: Finish) -> Bool {
     }
   }
 
-  // A bow in view is only unsettled by a hidden one that may have arrived in its very column.
-  claim result or finish.sight.window.is_hidden() or any entry in @finishes {
-    entry is some(other)
-      and other.lane != finish.lane
-      and other.sight.window.is_hidden()
-      and other.sight.window.earliest <= finish.standing.column <= other.sight.window.latest
+  // It was home before any DNF's spot was covered for good.
+  claim if result {
+    every dnf in @dnfs {
+      if dnf.cover is some(cover) { finish.standing.column < cover.since }
+    }
   }
+
+  // A bow in view is only unsettled by a hidden one, or a DNF, that may have arrived in its column.
+  claim result
+    or finish.sight.window.is_hidden()
+    or (any entry in @finishes {
+      entry is some(other)
+        and other.lane != finish.lane
+        and other.sight.window.is_hidden()
+        and other.sight.window.earliest <= finish.standing.column <= other.sight.window.latest
+    })
+    or any dnf in @dnfs {
+      dnf.cover is some(cover) and cover.since <= finish.standing.column
+    }
 
   not finish.sight.window.is_hidden()
     and not @finishes.any(entry => entry is some(other) and other.casts_doubt_on(finish))
+    and not @dnfs.any(dnf => dnf.casts_doubt_on(finish))
 }
 
 fn early_paddle(boat: Kayak, film: Film, arrival: Int) -> Int? {
@@ -82,6 +107,14 @@ fn early_paddle(boat: Kayak, film: Film, arrival: Int) -> Int? {
   }
 
   none
+}
+
+pub spec fn Dnf.is_true_of(self, heat: Race, photo: Film, index: Int) -> Bool {
+  (some(boat), some(kayak)) =
+    (heat.boats.get(index), Scene(heat).kayaks.get(index)) else return false
+  @lane == boat.lane
+    and @name == boat.name
+    and sight.is_final_cover(Scene(heat), photo, kayak, @cover)
 }
 
 pub fn judge(heat: Race) -> Verdict {
@@ -117,13 +150,46 @@ pub fn judge(heat: Race) -> Verdict {
     }
   }
 
+  // The DNFs are just the boats with no finish, by lane, each with the cover that the rays find.
+  claim if succeeds {
+    every i in 0..heat.boats.size {
+      if result.finishes[i] is none {
+        any dnf in result.dnfs { dnf.is_true_of(heat, result.film, i) }
+      }
+    }
+  }
+
+  claim if succeeds {
+    every dnf in result.dnfs {
+      any i in 0..heat.boats.size {
+        result.finishes[i] is none and dnf.is_true_of(heat, result.film, i)
+      }
+    }
+  }
+
+  claim if succeeds {
+    every j in 0..result.dnfs.size {
+      every i in 0..j { result.dnfs[i].lane <= result.dnfs[j].lane }
+    }
+  }
+
   world = Scene(heat)
   results = standings.of_race(heat)
   frame = film.frame(world, results.filter_map(standing => standing?.column))
-  var finishes = List<Finish?>()
+  var finishes = List<Finish?>(), dnfs = List<Dnf>()
   for i, entry in results {
+    invariant every dnf in dnfs {
+      any done in 0..i { results[done] is none and dnf.is_true_of(heat, frame, done) }
+    }
+
     standing = entry else {
       finishes.push(none)
+      dnfs.push(Dnf {
+        lane: heat.boats[i].lane,
+        name: heat.boats[i].name,
+        cover: sight.final_cover(world, frame, world.kayaks[i]),
+      })
+
       continue
     }
 
@@ -136,7 +202,7 @@ pub fn judge(heat: Race) -> Verdict {
     })
   }
 
-  Verdict { film: frame, finishes }
+  Verdict { film: frame, finishes, dnfs: dnfs.sorted_by(dnf => dnf.lane) }
 }
 
 // A trainee is never expected to count a boat that the picture hasn't shown. For a place with no ?,

@@ -1,9 +1,9 @@
 // The answer in words, for the terminal and for the answer sheet.
-import ./race { Boat, Camera, Label, Lane, Race }
+import ./race { Camera, Label, Lane, Race }
 import ./scene { Scene }
 import ./sight
 import ./track
-import ./verdict { Finish, Verdict }
+import ./verdict { Dnf, Finish, Verdict }
 
 pub const cannot_settle = "The picture alone cannot settle this place."
 
@@ -46,9 +46,13 @@ fn lanes_text(lanes: [Lane]) -> Text {
 
 pub fn time(camera: Camera, column: Int) -> Text { "{track.clock_text(camera, column)} s" }
 
+fn cover_text(own_lane: Lane, hidden_by: [Lane]) -> Text {
+  others = hidden_by.filter(lane => lane != own_lane)
+  if others.is_empty() { "its own paddle" } else { lanes_text(others) }
+}
+
 fn hidden_remark(answer: Verdict, camera: Camera, finish: Finish) -> Text {
-  others = finish.sight.hidden_by.filter(lane => lane != finish.lane)
-  cover = if others.is_empty() { "its own paddle" } else { lanes_text(others) }
+  cover = cover_text(finish.lane, finish.sight.hidden_by)
   window = finish.sight.window
   until = if window.latest > answer.film.last { "on" } else { "to {time(camera, window.latest)}" }
   "The bow is hidden behind {cover}, and could have arrived from {time(camera, window.earliest)} {until}."
@@ -89,19 +93,24 @@ pub fn remarks(answer: Verdict, camera: Camera, finish: Finish) -> List<Text> {
   lines
 }
 
-// Returns the boats that never reach the line, by lane.
-pub fn unfinished(heat: Race, answer: Verdict) -> List<Boat> {
-  claim every boat in heat.boats {
-    result.has(boat) == not any entry in answer.finishes { entry?.lane == boat.lane }
-  }
-
-  finishers = answer.in_order().map(finish => finish.lane)
-  heat.boats.filter(boat => not finishers.has(boat.lane)).sorted_by(boat => boat.lane)
+pub fn dnf_mark(dnf: Dnf) -> Text {
+  if dnf.cover is none { "DNF" } else { "DNF?" }
 }
 
 // The camera's seconds may run out partway to another column.
-pub fn unfinished_remark(camera: Camera) -> Text {
+fn unfinished_remark(camera: Camera) -> Text {
   "The bow doesn't reach the line by the camera's last column, at {time(camera, track.last_column(camera))}."
+}
+
+pub fn dnf_remarks(camera: Camera, dnf: Dnf) -> List<Text> {
+  claim result.has(cannot_settle) == (dnf.cover is not none)
+
+  cover = dnf.cover else return [unfinished_remark(camera)]
+  [
+    unfinished_remark(camera),
+    "Its spot is hidden behind {cover_text(dnf.lane, cover.hidden_by)}, so the picture can't rule out an arrival from {time(camera, cover.since)} on.",
+    cannot_settle,
+  ]
 }
 
 fn entry(standing: Str, lane: Lane, clock: Str, name: Label, notes: [Text]) -> Text {
@@ -125,8 +134,8 @@ pub fn report(heat: Race, answer: Verdict) -> Text {
     )
   }
 
-  claim every boat in unfinished(heat, answer) {
-    result.contains(entry("DNF", boat.lane, "", boat.name, [unfinished_remark(heat.camera)]))
+  claim every dnf in answer.dnfs {
+    result.contains(entry(dnf_mark(dnf), dnf.lane, "", dnf.name, dnf_remarks(heat.camera, dnf)))
   }
 
   var text = "{heat.title}\n"
@@ -136,8 +145,8 @@ pub fn report(heat: Race, answer: Verdict) -> Text {
     text.add(entry(place(answer, finish), finish.lane, clock, finish.name, notes))
   }
 
-  for boat in unfinished(heat, answer) {
-    text.add(entry("DNF", boat.lane, "", boat.name, [unfinished_remark(heat.camera)]))
+  for dnf in answer.dnfs {
+    text.add(entry(dnf_mark(dnf), dnf.lane, "", dnf.name, dnf_remarks(heat.camera, dnf)))
   }
 
   text
@@ -160,4 +169,21 @@ spec fn is_covered_arriving(heat: Race, index: Int, arrival: Int) -> Bool {
   bow = boat.hull_slice(arrival) else return false
   sight.is_spot_covered(world, bow, boat.lane, arrival)
     or sight.is_spot_covered(world, bow, boat.lane, arrival - 1)
+}
+
+// Likewise, a boat that doesn't finish gets a ? exactly if its spot is covered as the picture ends.
+pub proof fn a_covered_dnf_is_queried(heat: Race, index: Int) {
+  require 0 <= index < heat.boats.size
+  claim if verdict.judge(heat) returns answer {
+    if Scene(heat) returns world {
+      if answer.finishes[index] is none {
+        is_covered =
+          sight.is_covered_to_the_end(world, answer.film, world.kayaks[index], answer.film.last)
+        any dnf in answer.dnfs {
+          dnf.lane == heat.boats[index].lane
+            and dnf_mark(dnf) == if is_covered { "DNF?" } else { "DNF" }
+        }
+      }
+    }
+  }
 }

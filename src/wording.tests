@@ -1,6 +1,6 @@
 import random
 import ./film { Film }
-import ./race { Hull, RhythmPoint, SpeedPoint }
+import ./race { Boat, Hull, RhythmPoint, SpeedPoint }
 import ./samples { race_of, steady }
 import ./strip
 

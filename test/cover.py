@@ -130,7 +130,7 @@ def check_bow(race, answer, card):
 def check(race, only_hidden=False):
     draw(race)
     answer = Page("heat/answer.svg", race)
-    cards = [card for card in answer.cards() if card.place != "DNF"]
+    cards = [card for card in answer.cards() if not card.is_dnf]
     for card in cards:
         if card.is_hidden or not only_hidden:
             print(race["title"], "lane", card.lane, flush=True)

@@ -18,8 +18,10 @@ def check_places(race, cards):
 
     for card in cards:
         column = columns[card.lane]
-        assert (card.place == "DNF") == (column is None)
+        assert card.is_dnf == (column is None)
+        assert card.place.endswith("?") == (CANNOT_SETTLE in card.remarks)
         if column is None:
+            assert card.place == ("DNF?" if card.is_hidden else "DNF")
             continue
 
         assert card.column == column
@@ -30,8 +32,9 @@ def check_places(race, cards):
             + {1: "1st", 2: "2nd", 3: "3rd"}.get(place, f"{place}th")
             + ("?" if doubts else "")
         )
-        assert card.place.endswith("?") == (CANNOT_SETTLE in card.remarks)
         assert card.place.endswith("?") or not card.is_hidden
+        if doubts and not card.is_hidden:
+            assert [int(lane) for lane in re.findall(r"\d+", card.remarks[-2])] == sorted(doubts)
 
 
 def check_printed(race, cards, printed):
@@ -70,14 +73,14 @@ def check_marks(answer, cards):
     for card in cards:
         [label] = [text for text in texts if text.text == str(card.lane)]
         beside = [t.text for t in texts if t is not label and t.get("y") == label.get("y")]
-        assert beside == [card.place] * (1 if card.place == "DNF" else 2)
+        assert beside == [card.place] * (1 if card.is_dnf else 2)
 
     # A frame goes round the columns in which each hidden bow could have arrived.
     frames = answer.root.iterfind(f"{SVG}rect[@stroke-dasharray]")
     assert [(int(f.get("x")) - answer.left + answer.first, int(f.get("width"))) for f in frames] == [
         (card.window[0], min(card.window[1], answer.last) - card.window[0] + 1)
         for card in cards
-        if card.is_hidden
+        if card.is_hidden and not card.is_dnf
     ]
 
 
@@ -100,7 +103,7 @@ def check(race, printed):
     check_marks(answer, cards)
     check_practice(race, practice, answer)
     for card in cards:
-        if card.place != "DNF":
+        if not card.is_dnf:
             check_bow(answer, card)
     return cards
 
@@ -117,6 +120,7 @@ for race in races.WRITTEN + [races.mixed(seed) for seed in range(40)]:
 
 # These races have to keep reaching the cases that they're here for.
 assert any(card.place == "DNF" for card in seen)
+assert any(card.place == "DNF?" for card in seen)
 assert any(card.place.startswith("=") for card in seen)
-assert any(card.is_hidden for card in seen)
+assert any(card.is_hidden and not card.is_dnf for card in seen)
 assert any(card.place.endswith("?") and not card.is_hidden for card in seen)

@@ -101,7 +101,8 @@ class Page:
 
 class Card:
     """What the answer says of one boat. `window` is when it could have arrived, and a hidden bow
-    is behind the lanes in `behind`, or behind its own paddle if there are none."""
+    is behind the lanes in `behind`, or behind its own paddle if there are none. A DNF has these
+    only if its spot is hidden."""
 
     def __init__(self, page, group):
         texts = [text.text or "" for text in group.iter(f"{SVG}text")]
@@ -109,13 +110,15 @@ class Card:
         self.lane = int(lane)
         self.color = group.findall(f"{SVG}rect")[-1].get("fill")
         self.is_hidden = False
-        if self.place == "DNF":
-            return
+        self.is_dnf = self.place.startswith("DNF")
+        if self.is_dnf:
+            pattern = r"Its spot is hidden behind (.*), so the picture can't rule out an arrival from (.* s) on()\."
+        else:
+            self.column = page.column_at(self.time)
+            self.close_up = [int(n) for n in group.find(f"{SVG}svg").get("viewBox").split()]
+            self.window = (self.column, self.column)
+            pattern = r"The bow is hidden behind (.*), and could have arrived from (.* s) (?:on|to (.*))\."
 
-        self.column = page.column_at(self.time)
-        self.close_up = [int(n) for n in group.find(f"{SVG}svg").get("viewBox").split()]
-        self.window = (self.column, self.column)
-        pattern = r"The bow is hidden behind (.*), and could have arrived from (.* s) (?:on|to (.*))\."
         for found in filter(None, (re.fullmatch(pattern, remark) for remark in self.remarks)):
             self.is_hidden = True
             self.behind = [int(lane) for lane in re.findall(r"\d+", found[1])]
