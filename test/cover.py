@@ -2,8 +2,9 @@
 """Checks from the pixels alone what the answer says about each bow: whether it's hidden, for which
 times, and behind which lanes.
 
-It redraws the race with one bow held still, just as it was when it arrived. That bow becomes a level
-streak, and wherever the streak is broken, another boat is in front of its spot."""
+It redraws the race with one bow held still, just as it was when it arrived, or right on the line if
+it never did. That bow becomes a level streak, and wherever the streak is broken, another boat is in
+front of its spot."""
 from fractions import Fraction
 
 import races
@@ -74,36 +75,65 @@ def first_sightings(race, boat, answer, card):
     return first(0), first(1)
 
 
+class Spot:
+    """A lane's bow, held this far past the line until the column `end`. In `field`, all of its
+    rivals race past it."""
+
+    def __init__(self, race, lane, past, end):
+        [self.boat] = [boat for boat in race["boats"] if boat["lane"] == lane]
+        self.rivals = [other["lane"] for other in race["boats"] if other is not self.boat]
+        self.race, self.past = race, past
+        self.until = Fraction(int(end * column_time(race)) + 1)
+        self.colors = spot_of(race, self.boat, past)
+        self.field = self.held_with(self.rivals)
+
+    def held_with(self, lanes):
+        others = [other for other in self.race["boats"] if other["lane"] in lanes]
+        boats = [held(self.boat, self.past, self.until)] + others
+        return redraw(self.race, boats, seconds=self.until + Fraction("0.1"))
+
+    def showing(self, page, column):
+        return {row for row, color in self.colors.items() if page.pixel(column, row) == color}
+
+    def check_covered(self, columns):
+        """A held bow can't show its own paddle passing, so that's found by drawing the race with
+        that paddle moving and with it stowed."""
+        gaps = [(column, row) for column in columns for row in self.showing(self.field, column)]
+        if gaps:
+            others = [other for other in self.race["boats"] if other is not self.boat]
+            moving = redraw(self.race, [self.boat] + others)
+            stowed = redraw(self.race, [{**self.boat, **STOWED}] + others)
+            assert all(moving.pixel(*gap) != stowed.pixel(*gap) for gap in gaps)
+
+    def check_behind(self, lanes, column):
+        """These lanes account for all that rivals cover, and none of them could be left out."""
+
+        def pixels(page):
+            return [page.pixel(column, row) for row in self.colors]
+
+        assert set(lanes) <= set(self.rivals)
+        assert pixels(self.held_with(lanes)) == pixels(self.field)
+        for lane in lanes:
+            assert pixels(self.held_with(set(lanes) - {lane})) != pixels(self.field)
+
+
 def check_bow(race, answer, card):
     [boat] = [boat for boat in race["boats"] if boat["lane"] == card.lane]
-    rivals = [other["lane"] for other in race["boats"] if other is not boat]
-    past = past_line(boat, card.column * column_time(race))
-    spot = spot_of(race, boat, past)
     earliest, latest = card.window
-    assert spot and (earliest - 1) * column_time(race) >= IN_PLACE
-
-    def held_with(lanes):
-        until = Fraction(int(min(latest, answer.last) * column_time(race)) + 1)
-        others = [other for other in race["boats"] if other["lane"] in lanes]
-        return redraw(race, [held(boat, past, until)] + others, seconds=until + Fraction("0.1"))
-
-    def showing(page, column):
-        return {row for row, color in spot.items() if page.pixel(column, row) == color}
-
-    def pixels(page, column):
-        return [page.pixel(column, row) for row in spot]
+    past = past_line(boat, card.column * column_time(race))
+    spot = Spot(race, card.lane, past, min(latest, answer.last))
+    assert spot.colors and (earliest - 1) * column_time(race) >= IN_PLACE
 
     # Just outside the times that are given, no rival covers the spot. For a bow in view, those are
     # its own column and the one before.
-    field = held_with(rivals)
     assert earliest <= card.column <= latest and card.is_hidden == (earliest < latest)
-    assert earliest == answer.first or showing(field, earliest - 1)
-    assert latest > answer.last or showing(field, latest)
+    assert earliest == answer.first or spot.showing(spot.field, earliest - 1)
+    assert latest > answer.last or spot.showing(spot.field, latest)
 
     # The real picture has a whole pixel of the bow, unless the times go on past its column.
-    assert bool(showing(answer, card.column)) == (latest == card.column)
+    assert bool(spot.showing(answer, card.column)) == (latest == card.column)
     if not card.is_hidden:
-        assert not showing(answer, card.column - 1)
+        assert not spot.showing(answer, card.column - 1)
         return
 
     # The times don't end until the picture has shown that the boat got there.
@@ -111,35 +141,38 @@ def check_bow(race, answer, card):
     assert glimpse <= latest
 
     # Within those times, each pixel is covered, except while the boat has arrived and is yet to be
-    # seen. A held bow can't show its own paddle passing, so that's found by drawing the boat alone,
-    # with its paddle moving and with it stowed.
-    columns = [*range(earliest, card.column), *range(sighting, latest)]
-    gaps = [(column, row) for column in columns for row in showing(field, column)]
-    if gaps:
-        moving, stowed = redraw(race, [boat]), redraw(race, [{**boat, **STOWED}])
-        assert all(moving.pixel(*gap) != stowed.pixel(*gap) for gap in gaps)
+    # seen.
+    spot.check_covered([*range(earliest, card.column), *range(sighting, latest)])
+    spot.check_behind(card.behind, min(card.column, latest - 1))
 
-    # The lanes that are named account for all that rivals cover, and none of them could be left out.
-    column = min(card.column, latest - 1)
-    assert set(card.behind) <= set(rivals)
-    assert pixels(held_with(card.behind), column) == pixels(field, column)
-    for lane in card.behind:
-        assert pixels(held_with(set(card.behind) - {lane}), column) != pixels(field, column)
+
+def check_dnf(race, answer, card):
+    spot = Spot(race, card.lane, Fraction(0), answer.last)
+    if not card.is_hidden:
+        assert not spot.colors or spot.showing(spot.field, answer.last)
+        return
+
+    # The cover starts when it's said to, and is unbroken from there to the end.
+    earliest, _ = card.window
+    assert spot.colors and (earliest - 1) * column_time(race) >= IN_PLACE
+    assert earliest == answer.first or spot.showing(spot.field, earliest - 1)
+    spot.check_covered(range(earliest, answer.last + 1))
+    spot.check_behind(card.behind, answer.last)
 
 
 def check(race, only_hidden=False):
     draw(race)
     answer = Page("heat/answer.svg", race)
-    cards = [card for card in answer.cards() if not card.is_dnf]
+    cards = answer.cards()
     for card in cards:
         if card.is_hidden or not only_hidden:
             print(race["title"], "lane", card.lane, flush=True)
-            check_bow(race, answer, card)
+            (check_dnf if card.is_dnf else check_bow)(race, answer, card)
     return [(card, answer) for card in cards if card.is_hidden]
 
 
 hidden = []
-for race in races.WRITTEN + [races.mixed(seed) for seed in range(40)]:
+for race in races.UNSEEDED:
     hidden += check(race)
 
 # pictures.py finds the seeded bows that are in view.
@@ -147,7 +180,9 @@ for seed in range(14):
     hidden += check(races.seeded(seed), only_hidden=True)
 
 # These races have to keep reaching the cases that they're here for.
-assert any(len(card.behind) > 1 for card, _ in hidden)
-assert any(not card.behind for card, _ in hidden)
-assert any(card.window[1] > answer.last for card, answer in hidden)
-assert any(card.window[1] == card.column for card, _ in hidden)
+bows = [(card, answer) for card, answer in hidden if not card.is_dnf]
+assert any(len(card.behind) > 1 for card, _ in bows)
+assert any(not card.behind for card, _ in bows)
+assert any(card.window[1] > answer.last for card, answer in bows)
+assert any(card.window[1] == card.column for card, _ in bows)
+assert {len(card.behind) for card, _ in hidden if card.is_dnf} >= {0, 1, 2}

@@ -115,7 +115,7 @@ for seed in range(14):
     assert all(card.is_hidden or starts_in_its_column(answer, card) for card in cards)
 
 seen = []
-for race in races.WRITTEN + [races.mixed(seed) for seed in range(40)]:
+for race in races.UNSEEDED:
     seen += check(race, draw(race))
 
 # These races have to keep reaching the cases that they're here for.

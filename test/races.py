@@ -65,10 +65,22 @@ WRITTEN = [
         column_ms=20,
     ),
     race("Behind its own paddle", [boat(1, 2, [(0, 2)], hull=PLAYBOAT, phase=0.79)], height=20),
+    race(
+        "Short, behind its own paddle",
+        [boat(1, 2.05, [(0, 2)], hull=PLAYBOAT, phase=0.76), boat(2, 4, STEADY)],
+        height=20,
+        seconds=1,
+    ),
+    race(
+        "Short, behind two paddlers",
+        [boat(1, 2.3, STEADY), boat(2, 2.32, STEADY), boat(7, 5.5, STEADY)],
+        height=3,
+        seconds=0.98,
+    ),
 ]
 
 
-def mixed(seed):
+def mixed(seed, seconds=3):
     rng = random.Random(seed)
     boats = []
     for lane in rng.sample(range(1, 6), rng.randint(2, 5)):
@@ -79,4 +91,8 @@ def mixed(seed):
 
     boats[0]["speeds"] = boat(1, 1, STEADY)["speeds"]  # Somebody has to finish.
     height, column_ms = rng.choice([0.5, 1, 2, 4, 8, 25]), rng.choice([2.5, 5, 10])
-    return race(f"Mixed {seed}", boats, height=height, column_ms=column_ms)
+    return race(f"Mixed {seed}", boats, height=height, column_ms=column_ms, seconds=seconds)
+
+
+# In the last of these, the camera stops while boats are still passing or yet to arrive.
+UNSEEDED = WRITTEN + [mixed(seed) for seed in range(40)] + [mixed(seed, 1) for seed in range(40, 60)]
