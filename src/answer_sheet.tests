@@ -1,11 +1,14 @@
-import ./race { Boat, Camera }
+import ./race { Boat, Camera, Race }
 import ./samples { race_of, steady }
 import ./scene { Scene }
 import ./strip
 
 // Returns the practice picture and the answer.
 fn pages(take boats: List<Boat>) -> (Text, Text) {
-  heat = race_of(boats, Camera { column_ms: 10, height: 6, rows: 200, seconds: 3 })
+  pages_of(race_of(boats, Camera { column_ms: 10, height: 6, rows: 200, seconds: 3 }))
+}
+
+fn pages_of(heat: Race) -> (Text, Text) {
   answer = verdict.judge(heat)
   world = Scene(heat)
   base = Sheet(heat.title, world, strip.develop(world, answer.film))
@@ -49,4 +52,19 @@ test "apart from the photo, the practice picture is the same whoever wins" {
   (three_wins, _) = pages([steady(3, 5), steady(2, 5.05), steady(1, 5.1)])
   expect one_wins != three_wins
   expect without_photo(one_wins) == without_photo(three_wins)
+}
+
+fn number_after(svg: Str, prefix: Str) -> Int {
+  (_, some(rest)) = svg.cut_text(prefix) else panic("there's no {prefix}")
+  rest[..rest.skip(0, ascii_set("0123456789"))].to_int() else panic("a number follows")
+}
+
+// In Helvetica, a W is 0.944 of the font's size wide, and "Answer: " in bold is 4.28.
+test "a title and a name of 60 Ws end within the answer" {
+  wide = "W".repeat(60)
+  heat = race_of([Boat { ..steady(1, 5), name: wide }], Camera { column_ms: 5, rows: 300 })
+  (_, answer) = pages_of(Race { ..heat, title: wide })
+  width = F64(number_after(answer, " width='"))
+  expect 24.0 + 22.0 * (4.28 + 60.0 * 0.944) <= width
+  expect 24.0 + 436.0 + 16.0 * 60.0 * 0.944 <= width
 }
