@@ -68,3 +68,62 @@ test "a title and a name of 60 Ws end within the answer" {
   expect 24.0 + 22.0 * (4.28 + 60.0 * 0.944) <= width
   expect 24.0 + 436.0 + 16.0 * 60.0 * 0.944 <= width
 }
+
+// Returns where on the page the text that holds these words starts and ends, if each of its letters
+// is this many times as wide as the font's size.
+fn span_of(words: Str, ems: F64, svg: Str) -> (F64, F64) {
+  (before, some(_)) = svg.cut_text("{words}</text>") else panic("the words are on the page")
+  tag = before.split_text("<text").last() else panic("they're in a text")
+  group = before.split_text("</g>").last() else panic("a split has a part")
+  shift = if group.contains("translate(") { number_after(group, "translate(") } else { 0 }
+  left = F64(shift + number_after(tag, " x='"))
+
+  // No heading's own word is wider than 5.5, even in DejaVu Sans.
+  lead = if tag.contains("<tspan") { 5.5 } else { 0.0 }
+  (left, left + F64(number_after(tag, "font-size='")) * (lead + ems * F64(words.char_count())))
+}
+
+// All but the last two were measured in a browser, or are square by design.
+table Letter | text: Str | ems: F64 {
+  latin      | "W"       | 0.99
+  at_sign    | "@"       | 1.02
+  cyrillic   | "Љ"       | 1.06
+  ideograph  | "山"      | 1.0
+  emoji      | "🛶"      | 1.25
+  syllabic   | "ᙱ"       | 1.63
+  long_dash  | "⸻"       | 3.0
+  ligature   | "﷽"       | 11.0
+}
+
+type Length = Int where 1 <= it <= 60
+type Start = Int where 1 <= it <= 12  // A later boat makes a wider photo, with room for more cards.
+
+test "every title and name ends within its page, and before the next card" (
+  title_letter: Letter,
+  title_length: Length,
+  name_letter: Letter,
+  name_length: Length,
+  start: Start,
+) {
+  title = title_letter.text.repeat(title_length)
+  name = name_letter.text.repeat(name_length)
+  boats: List<Boat> = [
+    Boat { ..steady(1, 0.5), name },
+    Boat { ..steady(4, race.StartDistance(start)), name: "Next" },
+  ]
+
+  heat = race_of(boats, Camera { column_ms: 2, rows: 100, seconds: 2 })
+  (practice, answer) = pages_of(Race { ..heat, title })
+  for svg in [practice, answer] {
+    expect span_of(title, title_letter.ems, svg).1 <= F64(number_after(svg, " width='"))
+  }
+
+  (_, some(deck)) = answer.cut_text("Finishing order") else panic("it has cards")
+  (left, right) = span_of(name, name_letter.ems, deck)
+  expect right <= F64(number_after(answer, " width='"))
+
+  // The next card is below this one, or else it starts after the name ends.
+  [_, first, second] = deck.split_text("<g transform=").list() else panic("there are two cards")
+  next_left = number_after(second, "translate(")
+  expect next_left == number_after(first, "translate(") or left < right <= F64(next_left)
+}
