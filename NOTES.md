@@ -26,6 +26,7 @@
 - Each finisher that's timed in that first column or later gets a `?`, and a bow in view names the DNF's lane among what's hidden.
 - A race is refused if no boat finishes, if the picture would be too wide, or if a finisher's bow is smaller than a pixel. So is a file with an unknown field.
 - The picture ends soon after the last boat stops moving across the line, so one that stops on the line runs off the edge.
+- Every title and name shows whole on each page that has it. The page or the card is made wider for it, and the photo stays as it is.
 - Lanes 11 to 20 have the same colors as lanes 1 to 10.
 - A seed's race also depends on `--boats` and `--lesson`. Its first two places can always be settled from the picture.
 - Any file named practice.svg or answer.svg in the output folder is replaced, whatever it holds.

@@ -16,6 +16,7 @@ const zoom = 3
 
 const card_height = close_up_rows * zoom + 16
 const card_text_left = close_up_columns * zoom + 18
+const name_size = 16
 
 fn dashes(finish: Finish) -> Str {
   if finish.sight.window.is_hidden() { " stroke-dasharray='5 4'" } else { "" }
@@ -110,7 +111,7 @@ fn cards(page: Sheet, heat: Race, answer: Verdict) -> List<Card> {
 // The viewer chooses the font, so this allows for a wide one.
 fn Card.width(self) -> Int {
   longest_remark = @remarks.map(remark => remark.size).max() else 0
-  card_text_left + max(230 + 12 * @name.char_count(), 15 * longest_remark / 2) + margin
+  card_text_left + max(230 + sheet.room_for(@name, name_size), 15 * longest_remark / 2) + margin
 }
 
 fn Card.svg(self, x: Int, y: Int) -> Text {
@@ -119,7 +120,7 @@ fn Card.svg(self, x: Int, y: Int) -> Text {
     {@close_up}
     <text x='{card_text_left}' y='22' font-size='20' font-weight='bold'>{@place}</text>
     {sheet.lane_chip(@lane, card_text_left + 80, 15)}<text x='{card_text_left + 122}' y='21' font-size='16'>{@time}</text>
-    <text x='{card_text_left + 226}' y='21' font-size='16'>{escaped(@name)}</text>
+    <text x='{card_text_left + 226}' y='21' font-size='{name_size}'>{escaped(@name)}</text>
 
     """
   for index, remark in @remarks {

@@ -62,8 +62,11 @@ fn number_after(svg: Str, prefix: Str) -> Int {
 // In Helvetica, a W is 0.944 of the font's size wide, and "Answer: " in bold is 4.28.
 test "a title and a name of 60 Ws end within the answer" {
   wide = "W".repeat(60)
-  heat = race_of([Boat { ..steady(1, 5), name: wide }], Camera { column_ms: 5, rows: 300 })
-  (_, answer) = pages_of(Race { ..heat, title: wide })
+  boat = Boat { ..steady(1, 5), name: wide }
+  heat = Race { title: wide, camera: Camera { column_ms: 5, rows: 300 }, boats: [boat] }
+  expect wording.report(heat, verdict.judge(heat)) == "{wide}\n1st    lane 1    1.000 s  {wide}\n"
+
+  (_, answer) = pages_of(heat)
   width = F64(number_after(answer, " width='"))
   expect 24.0 + 22.0 * (4.28 + 60.0 * 0.944) <= width
   expect 24.0 + 436.0 + 16.0 * 60.0 * 0.944 <= width

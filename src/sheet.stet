@@ -20,12 +20,29 @@ pub const photo_top = 100
 const ruler_height = 56
 const label_pitch = 26
 const min_width = 1100
+const heading_size = 22
 
 // Other people's words go in only through here, which escapes them.
 pub fn escaped(words: Str) -> Text {
   html: Html = "{words}"
   html.xml()
 }
+
+// The room to leave for a character, as a multiple of the font's size. The viewer chooses the font,
+// so this allows for a wide one. Emoji, and some letters of many alphabets, are wider than they are
+// high, and a few signs are as long as a word.
+table ems(char: Char) -> Int {
+  ' '..='~'                 => 1
+  '\u{3041}'..='\u{30ff}'   => 1   // kana
+  '\u{4e00}'..='\u{9fff}'   => 1   // Chinese characters
+  '\u{ac00}'..='\u{d7a3}'   => 1   // Hangul
+  '\u{2e3b}'                => 3   // the three-em dash
+  '\u{fdfd}'                => 12  // the Basmala, a whole phrase in Arabic
+  '\u{12000}'..='\u{1254f}' => 12  // cuneiform
+  else                      => 2
+}
+
+pub fn room_for(words: Str, font_size: Int) -> Int { font_size * words.char_list().sum(ems) }
 
 pub fn lane_fill(lane: Lane) -> Text { "#{Int(palette.lane_color(lane)).hex(6)}" }
 
@@ -152,13 +169,14 @@ fn Sheet.hairline(self) -> Text {
 
 pub fn Sheet.width(self) -> Int { max(@x(@film.last + 1) + 2 * margin, min_width) }
 
-// Returns the whole file, with `marks` drawn over the photo.
-pub fn Sheet.page(self, kind: Str, advice: Str, marks: Str, width: Int, height: Int) -> Text {
+// Returns the whole file, with `marks` drawn over the photo. A long heading makes it wider.
+pub fn Sheet.page(self, kind: Str, advice: Str, marks: Str, body_width: Int, height: Int) -> Text {
+  width = max(body_width, 2 * margin + room_for("{kind}: {@title}", heading_size))
   """
     <svg xmlns='http://www.w3.org/2000/svg' width='{width}' height='{height}' viewBox='0 0 {width} {height}' font-family='Helvetica, Arial, sans-serif' font-size='14' fill='{ink}'>
     <style>.hairline path:hover \{ fill-opacity: 0.55; cursor: crosshair }</style>
     <rect width='{width}' height='{height}' fill='#f7f5ef'/>
-    <text x='{margin}' y='38' font-size='22'><tspan font-weight='bold'>{kind}:</tspan> {escaped(@title)}</text>
+    <text x='{margin}' y='38' font-size='{heading_size}'><tspan font-weight='bold'>{kind}:</tspan> {escaped(@title)}</text>
     <text x='{margin}' y='62' fill='{faint_ink}'>Time runs to the right, {@camera.column_ms.text().without_trailing_zeros()} ms to a column. {advice}</text>
     <g transform='translate({photo_left} {photo_top})'>
     <image id='photo' width='{@film.width()}' height='{@camera.rows}' style='image-rendering: pixelated' href='data:image/png;base64,{@photo}'/>
