@@ -165,6 +165,7 @@ proof fn narrow_lead_is_close(places: [Standing?], finishes: [Finish?], order: [
     }
   } by {
     if places[i] is some(boat) {
+      // The first two in the order are both within that limit.
       prove order.count(finish => finish.standing.column <= boat.column + 3) >= 2
       same_count(places, finishes, boat.column + 3)
     }
