@@ -217,9 +217,11 @@ fn mark_of(lane: Lane, answer: Str) -> Text {
   copy heading?.words().first() else panic("every lane is listed")
 }
 
-fn last_pixels(heat: Race, photo: Film) -> List<u32> {
-  column = strip.develop(Scene(heat), Film { first: photo.last, last: photo.last })
-  List.filled_by(column.rows, row => column.pixel(0, row))
+fn look_alike(a: Race, b: Race, photo: Film) -> Bool {
+  (of_a, of_b) = (strip.develop(Scene(a), photo), strip.develop(Scene(b), photo))
+  every x in 0..photo.width() {
+    every row in 0..of_a.rows { of_a.pixel(x, row) == of_b.pixel(x, row) }
+  }
 }
 
 // Lane 3 stops a millimeter short of the line in one race, and right on it in the other. This goes
@@ -242,11 +244,15 @@ test "a picture that ends the same whether or not a boat arrives settles nothing
   camera = Camera { column_ms: 20, seconds: 2, height, rows: 200 }
   short = race_of(others + [Boat { ..stopping(3, 4.001), hull }], camera)
   home = race_of(others + [Boat { ..stopping(3, 4), hull }], camera)
-  photo = verdict.judge(short).film
-  if last_pixels(short, photo) != last_pixels(home, photo) { return }
+  last = verdict.judge(short).film.last
+  if not look_alike(short, home, Film { first: last, last }) { return }
 
   (if_short, if_home) = (answer_to(short), answer_to(home))
   expect mark_of(3, if_short) == "DNF?"
+
+  // It stops in column 75. If it shows before the cover begins, the photos tell the races apart.
+  if not look_alike(short, home, Film { first: 75, last }) { return }
+
   for boat in others {
     mark = mark_of(boat.lane, if_short)
     expect mark.ends_with("?") or mark == mark_of(boat.lane, if_home).trim_suffix("?")
