@@ -1,5 +1,8 @@
 # Notes
 
+## Open questions
+- **Is it a `tie` mistake to give a finisher the same place as a boat that didn't finish?** The rule says "the same place as one it isn't" tied with, and "one" is read as a finisher, so that's `order`. The alternative is to count any boat that's given a place. The score is the same either way.
+
 ## Rules that must always hold
 1. A place goes by the first time that the bow reaches the line. A paddle never wins or loses a place.
 2. Boats that arrive in the same time column are tied, and no others are.
@@ -8,6 +11,11 @@
 5. The practice picture doesn't give the answer away.
 6. A seed always gives the same race, and that race is close.
 7. A boat whose spot is covered as the picture ends is never given a sure DNF, and no place is called settled that its arrival during that cover could change.
+8. A lucky guess never scores: wherever each hidden bow or `DNF?` arrived, among the columns in which it could have, a sheet's score would be the same.
+9. Copying the answer's marks gets every point.
+10. A set's handout names no seed or lesson, and gives no answer away.
+11. The same command always gives the same set. No race comes twice in it, or in a neighboring seed's.
+12. `set` never changes a folder that isn't empty, and `mark` writes nothing. A refusal prints no marks.
 
 ## Other rules
 - Column 0 is taken at time 0. A bow exactly on the line has arrived, and a time is its column's, so times are rounded up.
@@ -31,3 +39,11 @@
 - A seed's race also depends on `--boats` and `--lesson`. Its first two places can always be settled from the picture.
 - Any file named practice.svg or answer.svg in the output folder is replaced, whatever it holds.
 - A run that's cut short may leave a practice picture with no answer, but never with another race's. Two runs into one folder take turns to save.
+- If a set's lessons can't be shared exactly, the seed also chooses which get one more.
+- A hidden file makes a folder not empty. Of two sets into one folder at once, one is saved and the other is refused.
+- A set's calls.txt is saved last. A run that's cut short leaves a folder without it, which has to be emptied before another try.
+- A place's ending has to be its own, so `2th` is unreadable. So are `02`, `=DNF`, and a space inside a call. Spaces and tabs around a line's other words don't matter.
+- An exercise's heading may come again, with other lanes. A box that's given twice is refused even if it's blank, and so is a lane before any heading.
+- A `DNF?` never gets the hidden bow's allowance. A bow in view could only have arrived in its own column.
+- For `paddle` and `tie`, a hidden rival counts by its true column. A finisher that's called `DNF`, or a DNF that's given a place, is `order`.
+- Only a missing file ends a key. One that's there but can't be read is refused.
