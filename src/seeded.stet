@@ -122,7 +122,7 @@ fn propose(edit rng: Rng, seed: Int, size: FieldSize, lesson: Lesson) -> Race {
   Race { title: "{class.title}, seed {seed}", camera, boats: boats.sorted_by(boat => boat.lane) }
 }
 
-fn teaches(answer: Verdict, lesson: Lesson) -> Bool {
+pub fn teaches(answer: Verdict, lesson: Lesson) -> Bool {
   order = answer.in_order()
   [winner, second, ..] = order else return false
   lead = second.standing.column - winner.standing.column
