@@ -1,5 +1,4 @@
 import ./verdict
-import ./wording
 
 fn lessons_of(seed: Int, length: Length) -> List<Lesson> {
   var rng = random.new(seed)

@@ -2,6 +2,8 @@ import cli
 import io
 import system
 import ./answer_sheet
+import ./calls
+import ./course
 import ./film
 import ./race { Race }
 import ./scene { Scene }
@@ -9,7 +11,7 @@ import ./seeded
 import ./sheet { Sheet }
 import ./sight
 import ./strip
-import ./verdict
+import ./verdict { Verdict }
 import ./wording
 
 // Makes finish-line pictures of kayak races, for trainee judges to practice on.
@@ -17,6 +19,7 @@ type Command =
   | draw(race: cli.File, Output)    // draw the race in a JSON file
   | close(seed: Int, Wish, Output)  // draw a close race that's made from a seed
   | invent(seed: Int, Wish)         // print that race as JSON, to edit and draw
+  | set(seed: Int, Class)           // save a set of exercises, as a handout and a key
 
 data Wish {
   boats: seeded.FieldSize = 6,  // how many boats race
@@ -28,14 +31,37 @@ data Output {
   quiet: Bool,    // don't print the answer
 }
 
+data Class {
+  races: course.Length = 8,     // how many exercises there are
+  boats: seeded.FieldSize = 6,  // how many boats race in each
+  out: cli.File,                // a new or empty folder to save them in
+}
+
 Command is cli.Cli
 Wish is cli.Cli { lesson as "--lesson" }
 Output is cli.Cli { out as "-o --out FOLDER", quiet as "-q --quiet" }
+Class is cli.Cli { out as "-o --out FOLDER" }
 
-type Failure = bad_race(Text) | not_saved(Text)
+type Failure = refused(Text) | not_saved(Text)
 
 fn read_race(path: Path) -> Race {
-  race.parse(io.read(path)) catch e { fail Failure.bad_race("{e}") }
+  race.parse(io.read(path)) catch e { fail Failure.refused("{e}") }
+}
+
+fn judge(heat: Race) -> Verdict {
+  verdict.judge(heat) catch e {
+    fail Failure.refused(match e {
+      film.Unframed(reason) => reason.message()
+      sight.TooSmall(bow) => bow.message()
+    })
+  }
+}
+
+// Returns the practice picture and the answer.
+fn pages(heat: Race, answer: Verdict) -> (Text, Text) {
+  world = Scene(heat)
+  page = Sheet(heat.title, world, strip.develop(world, answer.film))
+  (page.practice(), answer_sheet.page(page, heat, answer))
 }
 
 fn draw(heat: Race, output: Output) {
@@ -56,17 +82,9 @@ fn draw(heat: Race, output: Output) {
     Sheet.practice returned practice and answer_sheet.page returned marked_answer
   }
 
-  answer = verdict.judge(heat) catch e {
-    fail Failure.bad_race(match e {
-      film.Unframed(reason) => reason.message()
-      sight.TooSmall(bow) => bow.message()
-    })
-  }
-
-  world = Scene(heat)
-  page = Sheet(heat.title, world, strip.develop(world, answer.film))
-  marked = answer_sheet.page(page, heat, answer)
-  save(output.out.path(), page.practice(), marked) catch e { fail Failure.not_saved("{e}") }
+  answer = judge(heat)
+  (practice, marked) = pages(heat, answer)
+  save(output.out.path(), practice, marked) catch e { fail Failure.not_saved("{e}") }
   if not output.quiet { print(wording.report(heat, answer)) }
 }
 
@@ -96,6 +114,35 @@ fn save(folder: Path, practice: Str, answer: Str) {
   io.save(answer_file(folder), answer)
 }
 
+fn save_set(folder: Path, heats: [Race]) {
+  io.make_folders(folder)
+
+  // Without the lock, two runs could both find the folder empty.
+  _lock = io.lock("{folder}/")
+  if not io.list_names(folder).is_empty() { fail io.error(folder, :not_empty) }
+
+  io.make_folders("{folder}/key")
+  io.make_folders("{folder}/handout")
+  for index, heat in heats { save_exercise(folder, index + 1, heat) }
+
+  // This goes last, so that a set that has it is whole.
+  io.save("{folder}/handout/calls.txt", calls.blank_sheet(heats))
+}
+
+fn save_exercise(folder: Path, number: Int, heat: Race) {
+  answer = verdict.judge(heat) catch _ { panic("a seeded race has been judged already") }
+  (practice, marked) = pages(heat, answer)
+  io.save("{folder}/key/{number}.json", heat.to_file())
+  io.save("{folder}/key/{number}.svg", marked)
+  io.save("{folder}/handout/{number}.svg", practice)
+}
+
+fn set(seed: Int, class: Class) {
+  save_set(class.out.path(), course.races(seed, class.races, class.boats)) catch e {
+    fail if e.reason is :not_empty { Failure.refused("{e}") } else { Failure.not_saved("{e}") }
+  }
+}
+
 fn print(text: Str) {
   io.write_stdout(text) catch e { fail Failure.not_saved("{e}") }
 }
@@ -105,7 +152,7 @@ fn run(command: Command) {
   claim before draw(_, used) {
     match command {
       :draw(_, output) | :close(_, _, output) => identical(used, output)
-      :invent(_, _) => false
+      :invent(_, _) | :set(_, _) => false
     }
   }
 
@@ -113,6 +160,7 @@ fn run(command: Command) {
     :draw(file, output) => draw(read_race(file.path()), output)
     :close(seed, wish, output) => draw(seeded.invent(seed, wish.boats, wish.lesson), output)
     :invent(seed, wish) => print(seeded.invent(seed, wish.boats, wish.lesson).to_file())
+    :set(seed, class) => set(seed, class)
   }
 }
 
@@ -124,7 +172,7 @@ fn main() -> u8 {
   command = cli.read<Command>("photofinish") catch e { return cli.report(e) }
   run(command) catch failure {
     return match failure {
-      :bad_race(message) => report(2, message)
+      :refused(message) => report(2, message)
       :not_saved(message) => report(3, message)
     }
   }

@@ -104,3 +104,66 @@ test "a seed's race can be printed, and drawing that file gives the same picture
     }
   })
 }
+
+test "a set has a handout and a key, and drawing the key's race gives the same pages"
+    with scenarios {
+  with_tool(() => {
+    expect run_command("set 7 --races 1 --boats 3 -o course") == CommandResult {}
+    expect read_file("course/handout/calls.txt") == "exercise 1\nlane 1:\nlane 2:\nlane 3:\n"
+    expect run_command("draw course/key/1.json -o heat").stdout.starts_with("Exercise 1\n")
+    expect read_file("course/handout/1.svg") == read_file("heat/practice.svg")
+    expect read_file("course/key/1.svg") == read_file("heat/answer.svg")
+  })
+}
+
+test "a set that's refused saves nothing" with scenarios {
+  options = each("--races 0", "--races 41", "--boats 2", "--boats 10", "--lesson tie")
+  with_tool(() => {
+    result = run_command("set 7 {options} -o course")
+    expect result.exit_code == 2 and result.stdout == ""
+    expect read_file("course/key/1.json") is none
+  })
+}
+
+test "a folder that isn't empty is refused, untouched" with scenarios {
+  name = each("notes.txt", ".hidden", "key/1.json")
+  with_tool(() => {
+    write_file("course/{name}", "mine")
+    expect run_command("set 7 -o course")
+      == CommandResult { exit_code: 2, stderr: "photofinish: \"course\": the folder isn't empty\n" }
+    expect read_file("course/{name}") == "mine" and read_file("course/handout/1.svg") is none
+  })
+}
+
+test "a set that can't be saved is reported" with scenarios {
+  with_tool(() => {
+    result = run_command("set 7 -o duel.json/course")
+    expect result.exit_code == 3 and result.stderr.contains("duel.json")
+  })
+}
+
+// A seeded race takes too long to draw at every step of a save.
+fn brief_duel(title: race.Label) -> Race {
+  Race { ..race.parse(duel.replace(`"column_ms":2`, `"column_ms":20`)), title }
+}
+
+test "a power cut never leaves a blank sheet in a set that isn't whole"
+    with Fs, Disk, FileInfo, FileControl = FakeDisk.new() {
+  Disk.power_loss_after = each(0..50)
+  save_set("course", [brief_duel("A")]) catch _ {}
+  Disk.restart(each(0..3))
+  if io.exists("course/handout/calls.txt") {
+    expect io.exists("course/key/1.json") and io.exists("course/key/1.svg")
+    expect io.exists("course/handout/1.svg")
+  }
+}
+
+fn save_brief_set() -> u8 {
+  [title] = Env.args() else panic("the test gives a title")
+  save_set("course", [brief_duel(title.text())]) catch _ { return 2 }
+  0
+}
+
+test "two sets into one folder never mix" with scenarios {
+  scenarios.run(save_brief_set, autostart: false, () => scenarios.check_concurrent("A", "B"))
+}
