@@ -11,7 +11,7 @@ spec fn suffix_of(place: Int) -> [u8] {
   if place == 1 { "st" } else if place == 2 { "nd" } else if place == 3 { "rd" } else { "th" }
 }
 
-fn ordinal(place: Int) -> Text {
+pub fn ordinal(place: Int) -> Text {
   claim result == signed_decimal(place) + suffix_of(place)
 
   suffix = match place {
