@@ -1,0 +1,64 @@
+// Marks a trainee's calls against the answer to one race.
+import ./calls { Call, Calls }
+import ./race { Lane }
+import ./sight { Window }
+import ./verdict { Dnf, Finish, Verdict }
+
+// What the answer says of one boat.
+pub type Entry = finisher(Finish) | dnf(Dnf)
+
+pub fn entry_in(answer: Verdict, lane: Lane) -> Entry? {
+  for entry in answer.finishes {
+    if entry is some(finish) and finish.lane == lane { return :finisher(finish) }
+  }
+
+  :dnf(try answer.dnfs.first_where(dnf => dnf.lane == lane))
+}
+
+const all_lanes: List<Lane> = List.filled_by(20, index => Lane(index + 1))
+
+// Returns the lanes that have a boat, in rising order.
+pub fn lanes(answer: Verdict) -> List<Lane> {
+  all_lanes.filter(lane => entry_in(answer, lane) is not none)
+}
+
+fn is_queried(answer: Verdict, entry: Entry) -> Bool {
+  match entry {
+    :finisher(finish) => not answer.is_settled(finish)
+    :dnf(dnf) => dnf.cover is not none
+  }
+}
+
+fn overlap(a: Window, b: Window) -> Bool { a.earliest <= b.latest and b.earliest <= a.latest }
+
+// Whether a hidden bow's place can be worked out, since no other boat could have arrived with it.
+fn has_allowance(answer: Verdict, finish: Finish) -> Bool {
+  window = finish.sight.window
+  window.is_hidden()
+    and window.latest <= answer.film.last
+    and not answer.finishes.any(entry => {
+      entry is some(other) and other.lane != finish.lane and overlap(other.sight.window, window)
+    })
+    and not answer.dnfs.any(dnf => dnf.cover is some(cover) and cover.since <= window.latest)
+}
+
+pub fn is_right(answer: Verdict, entry: Entry, call: Call) -> Bool {
+  match call {
+    :unsure => is_queried(answer, entry)
+    :dnf => entry is :dnf(_) and not is_queried(answer, entry)
+    :place(place) => {
+      :finisher(finish) = entry else return false
+      place == finish.standing.place
+        and (answer.is_settled(finish) or has_allowance(answer, finish))
+    }
+  }
+}
+
+fn earns_point(answer: Verdict, sheet: Calls, lane: Lane) -> Bool {
+  (some(entry), some(written)) = (entry_in(answer, lane), sheet.get(lane)) else return false
+  is_right(answer, entry, written.call)
+}
+
+pub fn points(answer: Verdict, sheet: Calls) -> Int {
+  all_lanes.count(lane => earns_point(answer, sheet, lane))
+}
