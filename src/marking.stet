@@ -1,5 +1,5 @@
 // Marks a trainee's calls against the answer to one race.
-import ./calls { Call, Calls }
+import ./calls { Call, Calls, Place }
 import ./race { Lane }
 import ./sight { Window }
 import ./verdict { Dnf, Finish, Verdict }
@@ -61,4 +61,36 @@ fn earns_point(answer: Verdict, sheet: Calls, lane: Lane) -> Bool {
 
 pub fn points(answer: Verdict, sheet: Calls) -> Int {
   all_lanes.count(lane => earns_point(answer, sheet, lane))
+}
+
+// A wrong call gets the first of these that fits.
+pub type Reason = blank | guess | doubt | paddle | tie | order
+
+fn is_fooled_by_paddle(answer: Verdict, finish: Finish, place: Place) -> Bool {
+  paddle = finish.early_paddle else return false
+  place < finish.standing.place and answer.finishes.any(entry => {
+    entry is some(other) and paddle < other.standing.column < finish.standing.column
+  })
+}
+
+fn misjudges_tie(answer: Verdict, sheet: Calls, finish: Finish, place: Place) -> Bool {
+  answer.finishes.any(entry => {
+    entry is some(other)
+      and sheet.get(other.lane) is some(written)
+      and written.call is :place(theirs)
+      and (theirs == place) != (other.standing.column == finish.standing.column)
+  })
+}
+
+// Returns none if the call for this boat is right.
+pub fn mistake(answer: Verdict, sheet: Calls, lane: Lane) -> Reason? {
+  entry = try entry_in(answer, lane)
+  written = sheet.get(lane) else return :blank
+  if is_right(answer, entry, written.call) { return none }
+  if is_queried(answer, entry) { return :guess }
+  if written.call is :unsure { return :doubt }
+
+  (:finisher(finish), :place(place)) = (entry, written.call) else return :order
+  if is_fooled_by_paddle(answer, finish, place) { return :paddle }
+  if misjudges_tie(answer, sheet, finish, place) { :tie } else { :order }
 }

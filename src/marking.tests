@@ -6,7 +6,7 @@ import ./standings { Standing }
 import ./wording
 
 // A boat as the picture leaves it. A DNF has no column, and has a window only if it's `DNF?`.
-data Run { column: Int?, window: Window? }
+data Run { column: Int?, window: Window?, paddle: Int? = none }
 
 fn seen(column: Int) -> Run { hidden(column, column, column) }
 
@@ -40,7 +40,7 @@ fn answer_of(runs: [Run]) -> Verdict {
     }
 
     sight = Sight { window, hidden_by: [], row: 0 }
-    answer.finishes.push(Finish { lane, name: "", standing, sight, early_paddle: none })
+    answer.finishes.push(Finish { lane, name: "", standing, sight, early_paddle: run.paddle })
   }
 
   answer
@@ -121,4 +121,48 @@ test "copying the answer's marks gets every point" (seed: Int) {
   for finish in answer.in_order() { sheet[finish.lane] = written(wording.place(answer, finish)) }
   for dnf in answer.dnfs { sheet[dnf.lane] = written(wording.dnf_mark(dnf)) }
   expect points(answer, sheet) == runs.size and lanes(answer).size == runs.size
+}
+
+// The calls are for lanes 1, 2 and so on, and - is a blank.
+fn reasons(runs: [Run], texts: Str) -> Text {
+  answer = answer_of(runs)
+  var sheet = Calls()
+  for index, text in texts.words().list() {
+    if text != "-" { sheet[index + 1] = written(text) }
+  }
+
+  lanes(answer)
+    .map(lane => if mistake(answer, sheet, lane) is some(reason) { "{reason}" } else { "right" })
+    .join(" ")
+}
+
+test "blank, guess and doubt come before the other reasons" {
+  runs = [Run { ..hidden(5, 6, 8), paddle: 1 }, seen(5), Run { ..seen(3), paddle: 1 }, seen(2)]
+  expect reasons(runs, "1 - 1? 1") == "guess blank doubt right"
+  expect reasons([seen(5), sure_dnf, unseen_dnf(9)], "DNF 1 DNF") == "order order guess"
+}
+
+test "paddle needs too good a place, and a paddle that's earlier than a better bow" {
+  (paddle, call, reason) = each((4, 1, "paddle"), (5, 1, "order"), (4, 3, "order"))
+  expect reasons([Run { ..seen(7), paddle }, seen(5)], "{call} -") == "{reason} blank"
+}
+
+test "a paddle that only beats a tied or a later bow is no reason" {
+  expect reasons([Run { ..seen(7), paddle: 4 }, seen(3), seen(7), seen(8)], "1 - - -")
+    == "order blank blank blank"
+}
+
+test "paddle comes before tie" {
+  expect reasons([Run { ..seen(7), paddle: 4 }, seen(5)], "1 1") == "paddle right"
+}
+
+test "tie is for splitting a tie or making one up, with sure places" {
+  expect reasons([seen(5), seen(5)], "1 2") == "right tie"
+  expect reasons([seen(5), seen(5)], "2 2") == "order order"
+  expect reasons([seen(5), seen(6)], "2 2") == "tie right"
+  expect reasons([seen(5), hidden(7, 8, 9)], "2 2") == "tie right"
+  expect reasons([seen(5), seen(5)], "2 {each("1?", "?")}") == "order doubt"
+  expect reasons([seen(5), seen(5)], "2 DNF") == "order order"
+  expect reasons([seen(5), seen(6)], "2 2?") == "order doubt"
+  expect reasons([seen(5), sure_dnf], "2 2") == "order order"
 }
