@@ -1,0 +1,45 @@
+// What's printed for a class's sheets.
+import printf
+import ./calls { Calls }
+import ./marking { Entry, Reason }
+import ./verdict { Verdict }
+import ./wording
+
+// `calls` has one for each exercise in the key.
+pub data Paper { name: Text, calls: List<Calls> }
+
+fn mark_of(answer: Verdict, entry: Entry) -> Text {
+  match entry {
+    :finisher(finish) => wording.place(answer, finish)
+    :dnf(dnf) => wording.dnf_mark(dnf)
+  }
+}
+
+fn score(key: [Verdict], paper: Paper) -> Int {
+  List.filled_by(key.size, index => marking.points(key[index], paper.calls[index])).sum()
+}
+
+pub fn report(key: [Verdict], papers: [Paper]) -> Text {
+  boats = key.sum(answer => answer.finishes.size)
+  var text = "", mistakes = List<Reason>()
+  for paper in papers {
+    // A trainee may have named the file, so its name mustn't be able to forge a line.
+    text.add("{printf.replace_control_chars(paper.name)}: {score(key, paper)} of {boats}\n")
+    for index, answer in key {
+      for lane in marking.lanes(answer) {
+        reason = marking.mistake(answer, paper.calls[index], lane) else continue
+        mistakes.push(reason)
+
+        // A blank isn't listed, so that the trainee can still try it.
+        written = paper.calls[index].get(lane) else continue
+        mark = mark_of(answer, marking.entry_in(answer, lane) else panic("the lane has a boat"))
+        text.add(
+          "  exercise {index + 1}, lane {lane}: {written.text} should be {mark} ({reason})\n"
+        )
+      }
+    }
+  }
+
+  totals = Reason.all.map(reason => "{mistakes.count(other => other == reason)} {reason}")
+  text + "Mistakes: {totals.join(", ")}\n"
+}
