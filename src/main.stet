@@ -5,8 +5,10 @@ import ./answer_sheet
 import ./calls
 import ./course
 import ./film
-import ./race { Race }
+import ./marking
+import ./race { Lane, Race }
 import ./scene { Scene }
+import ./scores { Paper }
 import ./seeded
 import ./sheet { Sheet }
 import ./sight
@@ -16,10 +18,13 @@ import ./wording
 
 // Makes finish-line pictures of kayak races, for trainee judges to practice on.
 type Command =
-  | draw(race: cli.File, Output)    // draw the race in a JSON file
-  | close(seed: Int, Wish, Output)  // draw a close race that's made from a seed
-  | invent(seed: Int, Wish)         // print that race as JSON, to edit and draw
-  | set(seed: Int, Class)           // save a set of exercises, as a handout and a key
+  | draw(race: cli.File, Output)       // draw the race in a JSON file
+  | close(seed: Int, Wish, Output)     // draw a close race that's made from a seed
+  | invent(seed: Int, Wish)            // print that race as JSON, to edit and draw
+  | set(seed: Int, Class)              // save a set of exercises, as a handout and a key
+  | mark(key: cli.File, sheet: Files)  // mark sheets of calls against a folder of races
+
+type Files = List<cli.File> where it.size > 0
 
 data Wish {
   boats: seeded.FieldSize = 6,  // how many boats race
@@ -43,6 +48,12 @@ Output is cli.Cli { out as "-o --out FOLDER", quiet as "-q --quiet" }
 Class is cli.Cli { out as "-o --out FOLDER" }
 
 type Failure = refused(Text) | not_saved(Text)
+
+fn Failure.message(self) -> Str {
+  match self {
+    :refused(message) | :not_saved(message) => message
+  }
+}
 
 fn read_race(path: Path) -> Race {
   race.parse(io.read(path)) catch e { fail Failure.refused("{e}") }
@@ -143,6 +154,37 @@ fn set(seed: Int, class: Class) {
   }
 }
 
+// Returns the answers to 1.json, 2.json and so on, until one is missing.
+fn read_key(folder: cli.File) -> List<Verdict> {
+  var key = List<Verdict>()
+  loop {
+    name = "{key.size + 1}.json"
+    source = io.read("{folder.path()}/{name}") catch e {
+      if e.reason is :missing and not key.is_empty() { return key }
+      fail Failure.refused("{e}")
+    }
+
+    path = "{folder.text().trim_suffix("/")}/{name}"
+    heat = race.parse(source) catch e { fail Failure.refused("{path}: {e}") }
+    key.push(judge(heat) catch e { fail Failure.refused("{path}: {e.message()}") })
+  }
+}
+
+fn read_paper(file: cli.File, lanes: [List<Lane>]) -> Paper {
+  source = io.read(file.path()) catch e { fail Failure.refused("{e}") }
+  sheet = calls.read_sheet(source, lanes) catch line {
+    fail Failure.refused("{file.text()}:{line.number}: {line.problem.message()}")
+  }
+
+  Paper { name: file.text(), calls: sheet }
+}
+
+fn mark(folder: cli.File, files: [cli.File]) {
+  key = read_key(folder)
+  lanes = key.map(marking.lanes)
+  print(scores.report(key, files.map(file => read_paper(file, lanes))))
+}
+
 fn print(text: Str) {
   io.write_stdout(text) catch e { fail Failure.not_saved("{e}") }
 }
@@ -152,7 +194,7 @@ fn run(command: Command) {
   claim before draw(_, used) {
     match command {
       :draw(_, output) | :close(_, _, output) => identical(used, output)
-      :invent(_, _) | :set(_, _) => false
+      :invent(_, _) | :set(_, _) | :mark(_, _) => false
     }
   }
 
@@ -161,6 +203,7 @@ fn run(command: Command) {
     :close(seed, wish, output) => draw(seeded.invent(seed, wish.boats, wish.lesson), output)
     :invent(seed, wish) => print(seeded.invent(seed, wish.boats, wish.lesson).to_file())
     :set(seed, class) => set(seed, class)
+    :mark(folder, files) => mark(folder, files)
   }
 }
 

@@ -167,3 +167,261 @@ fn save_brief_set() -> u8 {
 test "two sets into one folder never mix" with scenarios {
   scenarios.run(save_brief_set, autostart: false, () => scenarios.check_concurrent("A", "B"))
 }
+
+// Sheets to mark, and the races that they're about.
+const heat_1 = `
+  {"title":"Heat 1","camera":{"column_ms":5,"rows":300},"boats":[
+  {"lane":1,"start":2,"speeds":[{"at":0,"speed":4}]},
+  {"lane":2,"start":2.02,"speeds":[{"at":0,"speed":4}]},
+  {"lane":3,"start":2,"speeds":[{"at":0,"speed":4}]},
+  {"lane":5,"start":2.06,"speeds":[{"at":0,"speed":4}]}]}
+  `
+
+const club_final = `
+  {"title":"Club final","camera":{"column_ms":1,"height":7},"boats":[
+  {"lane":1,"name":"Ada","start":9.8,"speeds":[{"at":0,"speed":4.6},{"at":2,"speed":5.2}],
+   "rhythm":[{"at":0,"strokes_per_minute":105},{"at":2,"strokes_per_minute":135}]},
+  {"lane":2,"name":"Bo","start":12.05,"speeds":[{"at":0,"speed":4.8}],"phase":0.3},
+  {"lane":3,"name":"Cleo and Dev","start":10.998,"speeds":[{"at":0,"speed":5.5}],
+   "hull":{"length":6.5,"beam":0.47,"paddlers":2},"phase":0.6},
+  {"lane":4,"name":"Eli, who stops paddling","start":9.03,
+   "speeds":[{"at":0,"speed":4.5},{"at":2,"speed":4.5},{"at":3,"speed":2.8}],
+   "rhythm":[{"at":1.9,"strokes_per_minute":110},{"at":2.2,"strokes_per_minute":0}],
+   "hull":{"length":4.9,"beam":0.55,"nose":"raked"},"phase":0.1},
+  {"lane":5,"name":"Fen, in a playboat","start":4.5,"speeds":[{"at":0,"speed":2.2}],
+   "rhythm":[{"at":0,"strokes_per_minute":90}],
+   "hull":{"length":1.9,"beam":0.66,"height":0.3,"nose":"round"},"phase":0.55}]}
+  `
+
+const doubles = `
+  {"title":"K2 sprint, seed 2","camera":{"column_ms":1.0,"seconds":8.0,"distance":40.0,"height":8.0,"rows":800},"lane_width":3.0,"boats":[
+  {"lane":1,"name":"Sol and Kofi","start":14.138,
+   "speeds":[{"at":0.0,"speed":5.283},{"at":2.752,"speed":4.992},{"at":3.822,"speed":4.942}],
+   "hull":{"length":6.5,"beam":0.47,"height":0.24,"nose":"plumb","paddlers":2},
+   "rhythm":[{"at":0.0,"strokes_per_minute":118},{"at":2.752,"strokes_per_minute":119}],
+   "phase":0.598},
+  {"lane":2,"name":"Jun and Dev","start":10.997,
+   "speeds":[{"at":0.0,"speed":5.475},{"at":2.114,"speed":4.929},{"at":3.27,"speed":2.957}],
+   "hull":{"length":6.5,"beam":0.47,"height":0.24,"nose":"raked","paddlers":2},
+   "rhythm":[{"at":0.0,"strokes_per_minute":134},{"at":2.114,"strokes_per_minute":133},{"at":3.27,"strokes_per_minute":0}],
+   "phase":0.996},
+  {"lane":3,"name":"Eli and Ravi","start":14.138,
+   "speeds":[{"at":0.0,"speed":5.231},{"at":2.748,"speed":5.059},{"at":3.545,"speed":3.338}],
+   "hull":{"length":6.5,"beam":0.47,"height":0.24,"nose":"plumb","paddlers":2},
+   "rhythm":[{"at":0.0,"strokes_per_minute":132},{"at":2.748,"strokes_per_minute":108},{"at":3.545,"strokes_per_minute":0}],
+   "phase":0.384},
+  {"lane":4,"name":"Bo and Mika","start":11.486,
+   "speeds":[{"at":0.0,"speed":5.21},{"at":2.117,"speed":5.642},{"at":3.1,"speed":5.811}],
+   "hull":{"length":6.5,"beam":0.47,"height":0.24,"nose":"plumb","paddlers":2},
+   "rhythm":[{"at":0.0,"strokes_per_minute":134},{"at":2.117,"strokes_per_minute":132}],
+   "phase":0.683}]}
+  `
+
+const sea_kayaks = `
+  {"title":"Sea kayak race, seed 1","camera":{"column_ms":2.0,"seconds":8.0,"distance":40.0,"height":7.0,"rows":800},"lane_width":3.0,"boats":[
+  {"lane":1,"name":"Hana","start":5.996,
+   "speeds":[{"at":0.0,"speed":3.006},{"at":1.998,"speed":2.997},{"at":3.126,"speed":3.086}],
+   "hull":{"length":5.0,"beam":0.56,"height":0.28,"nose":"raked","paddlers":1},
+   "rhythm":[{"at":0.0,"strokes_per_minute":74},{"at":1.998,"strokes_per_minute":86}],
+   "phase":0.816},
+  {"lane":2,"name":"Ines","start":8.5,
+   "speeds":[{"at":0.0,"speed":2.841},{"at":2.832,"speed":3.162},{"at":3.881,"speed":2.245}],
+   "hull":{"length":5.0,"beam":0.56,"height":0.28,"nose":"raked","paddlers":1},
+   "rhythm":[{"at":0.0,"strokes_per_minute":67},{"at":2.832,"strokes_per_minute":87},{"at":3.881,"strokes_per_minute":0}],
+   "phase":0.292},
+  {"lane":3,"name":"Sol","start":5.927,
+   "speeds":[{"at":0.0,"speed":3.12},{"at":2.002,"speed":2.802},{"at":2.852,"speed":2.633}],
+   "hull":{"length":5.0,"beam":0.56,"height":0.28,"nose":"raked","paddlers":1},
+   "rhythm":[{"at":0.0,"strokes_per_minute":82},{"at":2.002,"strokes_per_minute":66}],
+   "phase":0.999},
+  {"lane":4,"name":"Fen","start":8.133,
+   "speeds":[{"at":0.0,"speed":2.829},{"at":2.928,"speed":2.727},{"at":3.898,"speed":2.617}],
+   "hull":{"length":5.0,"beam":0.56,"height":0.28,"nose":"raked","paddlers":1},
+   "rhythm":[{"at":0.0,"strokes_per_minute":91},{"at":2.928,"strokes_per_minute":74}],
+   "phase":0.14}]}
+  `
+
+const stops_short = `
+  {"title":"Heat 4","camera":{"column_ms":5,"seconds":3,"height":0.5},"boats":[
+  {"lane":1,"start":2,"speeds":[{"at":0,"speed":4},{"at":0.5,"speed":4},{"at":1.5,"speed":0}],
+   "hull":{"height":0.5}},
+  {"lane":2,"start":4.01,
+   "speeds":[{"at":0,"speed":4},{"at":0.5,"speed":4},{"at":1.5,"speed":0}]}]}
+  `
+
+const stops_over = `
+  {"title":"Heat 4","camera":{"column_ms":5,"seconds":3,"height":0.5},"boats":[
+  {"lane":1,"start":2,"speeds":[{"at":0,"speed":4},{"at":0.5,"speed":4},{"at":1.5,"speed":0}],
+   "hull":{"height":0.5}},
+  {"lane":2,"start":3.99,
+   "speeds":[{"at":0,"speed":4},{"at":0.5,"speed":4},{"at":1.5,"speed":0}]}]}
+  `
+
+const cover_goes_by = `
+  {"title":"The cover goes by","camera":{"column_ms":5,"seconds":3,"height":0.5},"boats":[
+  {"lane":1,"start":2,"speeds":[{"at":0,"speed":5}],"hull":{"height":0.5}},
+  {"lane":2,"start":4.01,
+   "speeds":[{"at":0,"speed":4},{"at":0.5,"speed":4},{"at":1.5,"speed":0}]}]}
+  `
+
+test "sheets are marked in the order given, with the reason for each wrong call" with scenarios {
+  with_tool(() => {
+    write_file("key/1.json", heat_1)
+    write_file(
+      "dee.txt",
+      "Exercise 1\r\n\r\nLane 5:   4TH \r\nlane 3: =1st\r\nlane 2: =3\r\nlane 1: 1\r\n",
+    )
+    write_file("bob.txt", "exercise 1\nlane 1: 1\nlane 2: 3?\nlane 3: 2\nlane 5:\n")
+    write_file("cy.txt", "exercise 1\nlane 1: 1\nlane 2: 2\nlane 3: 1\nlane 5: 3\n")
+    write_file("ann.txt", "exercise 1\nlane 1: =1\nlane 2: =1\nlane 3: =1\n")
+    marks = """
+      dee.txt: 4 of 4
+      bob.txt: 1 of 4
+        exercise 1, lane 2: 3? should be 3rd (doubt)
+        exercise 1, lane 3: 2 should be =1st (tie)
+      cy.txt: 2 of 4
+        exercise 1, lane 2: 2 should be 3rd (order)
+        exercise 1, lane 5: 3 should be 4th (order)
+      ann.txt: 2 of 4
+        exercise 1, lane 2: =1 should be 3rd (tie)
+      Mistakes: 2 blank, 0 guess, 1 doubt, 0 paddle, 2 tie, 2 order
+
+      """
+    expect run_command("mark key dee.txt bob.txt cy.txt ann.txt") == CommandResult { stdout: marks }
+  })
+}
+
+test "a paddle's lead is named, and a lone hidden bow's true place scores" with scenarios {
+  with_tool(() => {
+    write_file("key/1.json", club_final)
+    write_file(
+      "ann.txt",
+      "exercise 1\nlane 1: =2nd\nlane 2: 5th\nlane 3: =2nd\nlane 4: 4th\nlane 5: 1st\n",
+    )
+    write_file("bob.txt", "exercise 1\nlane 1: 1\nlane 2: 4\nlane 3: 1\nlane 4: 3\nlane 5: 5\n")
+    marks = """
+      ann.txt: 1 of 5
+        exercise 1, lane 1: =2nd should be =1st (order)
+        exercise 1, lane 3: =2nd should be =1st (order)
+        exercise 1, lane 4: 4th should be 3rd (order)
+        exercise 1, lane 5: 1st should be 4th (paddle)
+      bob.txt: 3 of 5
+        exercise 1, lane 2: 4 should be 5th? (guess)
+        exercise 1, lane 5: 5 should be 4th (order)
+      Mistakes: 0 blank, 1 guess, 0 doubt, 1 paddle, 0 tie, 4 order
+
+      """
+    expect run_command("mark key ann.txt bob.txt") == CommandResult { stdout: marks }
+  })
+}
+
+test "a true guess doesn't score where another boat could have arrived" with scenarios {
+  with_tool(() => {
+    write_file("key/1.json", doubles)
+    write_file("key/2.json", sea_kayaks)
+    write_file(
+      "ann.txt",
+      "exercise 2\nlane 1: 1\nlane 2: 3\nlane 3: 2\nlane 4: 4\nexercise 1\nlane 4: 2\nlane 3: 3\nlane 2: 1\nlane 1: 4\n",
+    )
+    write_file(
+      "bob.txt",
+      "exercise 1\nlane 1: 3rd?\nlane 2: 1\nlane 3: ?\nlane 4: 2\nexercise 2\nlane 1: 1\nlane 2: ?\nlane 3: 2\nlane 4: 4th?\n",
+    )
+    marks = """
+      ann.txt: 6 of 8
+        exercise 1, lane 1: 4 should be 4th? (guess)
+        exercise 1, lane 3: 3 should be 3rd? (guess)
+      bob.txt: 8 of 8
+      Mistakes: 0 blank, 2 guess, 0 doubt, 0 paddle, 0 tie, 0 order
+
+      """
+    expect run_command("mark key ann.txt bob.txt") == CommandResult { stdout: marks }
+  })
+}
+
+test "a DNF is marked by what the picture shows" with scenarios {
+  with_tool(() => {
+    write_file("key/1.json", stops_short)
+    write_file("key/2.json", stops_over)
+    write_file("key/3.json", cover_goes_by)
+    write_file(
+      "ann.txt",
+      "exercise 1\nlane 1: ?\nlane 2: DNF\nexercise 2\nlane 1: 1\nlane 2: 2\nexercise 3\nlane 1: 1\nlane 2: dnf\n",
+    )
+    write_file(
+      "bob.txt",
+      "exercise 1\nlane 1: 1?\nlane 2: 2nd?\nexercise 2\nlane 1: ?\nlane 2: DNF?\nexercise 3\nlane 1: DNF\nlane 2: DNF?\n",
+    )
+    marks = """
+      ann.txt: 3 of 6
+        exercise 1, lane 2: DNF should be DNF? (guess)
+        exercise 2, lane 1: 1 should be 1st? (guess)
+        exercise 2, lane 2: 2 should be 2nd? (guess)
+      bob.txt: 4 of 6
+        exercise 3, lane 1: DNF should be 1st (order)
+        exercise 3, lane 2: DNF? should be DNF (doubt)
+      Mistakes: 0 blank, 3 guess, 1 doubt, 0 paddle, 0 tie, 1 order
+
+      """
+    expect run_command("mark key ann.txt bob.txt") == CommandResult { stdout: marks }
+  })
+}
+
+fn refusal(message: Str) -> CommandResult {
+  CommandResult { exit_code: 2, stderr: "photofinish: {message}\n" }
+}
+
+test "a lane that isn't in the race is refused, with no marks printed" with scenarios {
+  with_tool(() => {
+    write_file("key/1.json", heat_1)
+    write_file("bob.txt", "exercise 1\nlane 1: 1\n")
+    write_file("ann.txt", "exercise 1\nlane 1: 1\n\nlane 4: 2\n")
+    expect run_command("mark key bob.txt ann.txt") == refusal("ann.txt:4: exercise 1 has no lane 4")
+  })
+}
+
+test "a set isn't replaced by another, and its blank sheet scores nothing" with scenarios {
+  with_tool(() => {
+    expect run_command("set 7 --races 4 --boats 3 -o course") == CommandResult {}
+    expect run_command("set 8 --races 2 -o course") == refusal(`"course": the folder isn't empty`)
+    expect run_command("mark course/key course/handout/calls.txt") == CommandResult {
+      stdout: "course/handout/calls.txt: 0 of 12\nMistakes: 12 blank, 0 guess, 0 doubt, 0 paddle, 0 tie, 0 order\n",
+    }
+  })
+}
+
+test "a missing sheet or first race is refused by name" with scenarios {
+  with_tool(() => {
+    write_file("ann.txt", "")
+    write_file("key/2.json", duel)
+    expect run_command("mark key ann.txt") == refusal(`"key/1.json": no such file or folder`)
+    write_file("key/1.json", duel)
+    expect run_command("mark key ann.txt bob.txt") == refusal(`"bob.txt": no such file or folder`)
+    expect run_command("mark key").exit_code == 2
+  })
+}
+
+test "a race that draw would refuse is refused by name, even if no sheet has it" with scenarios {
+  (from, to, message) = each(
+    (`"lane":2`, `"lane":0`, `"boats[1].lane": must be 1 to 20`),
+    (`"seconds":3`, `"seconds":0.5`, "no bow reaches the line while the camera runs"),
+  )
+  with_tool(() => {
+    write_file("ann.txt", "")
+    write_file("key/1.json", duel)
+    write_file("key/2.json", duel.replace(from, to))
+    expect run_command("mark {each("key", "key/")} ann.txt") == refusal("key/2.json: {message}")
+  })
+}
+
+test "a key ends at a missing race, and not at one that can't be read" with scenarios {
+  with_tool(() => {
+    write_file("ann.txt", "")
+    write_file("key/1.json", duel)
+    write_file("key/3.json", "not a race")
+    expect run_command("mark key ann.txt").stdout.starts_with("ann.txt: 0 of 2\n")
+    write_file("key/2.json/notes.txt", "")
+    result = run_command("mark key ann.txt")
+    expect result.exit_code == 2 and result.stdout == "" and result.stderr.contains("key/2.json")
+  })
+}
