@@ -14,3 +14,10 @@ echo "{\"camera\":$camera,\"boats\":[$boats]}" > race.json
 "$PROGRAM" draw race.json --out heat > order
 [ "$(grep -c '^[=0-9].* lane ' order)" = 20 ]
 grep -q "<image id='photo' width='299[0-9][0-9]' height='2000'" heat/answer.svg
+
+# Its marks, copied onto a sheet, get every point.
+mkdir key
+mv race.json key/1.json
+{ echo "exercise 1"; awk '/^[=0-9].* lane / { print "lane " $3 ": " $1 }' order; } > copied.txt
+"$PROGRAM" mark key copied.txt > marks
+grep -qx 'copied.txt: 20 of 20' marks
