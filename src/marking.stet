@@ -1,13 +1,24 @@
 // Marks a trainee's calls against the answer to one race.
+part fairness
+
 import ./calls { Call, Calls, Place }
-import ./race { Lane }
+import ./race { Lane, Race }
 import ./sight { Window }
+import ./standings { Standing }
 import ./verdict { Dnf, Finish, Verdict }
 
 // What the answer says of one boat.
 pub type Entry = finisher(Finish) | dnf(Dnf)
 
 pub fn entry_in(answer: Verdict, lane: Lane) -> Entry? {
+  claim if result is some(:finisher(finish)) {
+    finish.lane == lane and any i in 0..answer.finishes.size { answer.finishes[i] == finish }
+  }
+
+  claim if result is some(:dnf(dnf)) { dnf.lane == lane and answer.dnfs.has(dnf) }
+  claim (result is some(:finisher(_))) == any entry in answer.finishes { entry?.lane == lane }
+  claim if any dnf in answer.dnfs { dnf.lane == lane } { result is not none }
+
   for entry in answer.finishes {
     if entry is some(finish) and finish.lane == lane { return :finisher(finish) }
   }
@@ -84,6 +95,11 @@ fn misjudges_tie(answer: Verdict, sheet: Calls, finish: Finish, place: Place) ->
 
 // Returns none if the call for this boat is right.
 pub fn mistake(answer: Verdict, sheet: Calls, lane: Lane) -> Reason? {
+  // Each boat gets either its point or a reason.
+  claim if entry_in(answer, lane) is not none {
+    (result is none) == earns_point(answer, sheet, lane)
+  }
+
   entry = try entry_in(answer, lane)
   written = sheet.get(lane) else return :blank
   if is_right(answer, entry, written.call) { return none }

@@ -117,6 +117,51 @@ pub spec fn Dnf.is_true_of(self, heat: Race, photo: Film, index: Int) -> Bool {
     and sight.is_final_cover(Scene(heat), photo, kayak, @cover)
 }
 
+pub spec fn count_before(finishes: [Finish?], column: Int) -> Int {
+  finishes.count(entry => entry is some(other) and other.standing.column < column)
+}
+
+pub spec fn is_numbered(finishes: [Finish?]) -> Bool {
+  every i in 0..finishes.size {
+    if finishes[i] is some(finish) {
+      finish.standing.place == 1 + count_before(finishes, finish.standing.column)
+    }
+  }
+}
+
+proof fn numbering_is_kept(places: [Standing?], finishes: [Finish?]) {
+  require standings.is_numbered(places) and places.size == finishes.size
+  require every i in 0..places.size { finishes[i]?.standing == places[i] }
+  claim is_numbered(finishes)
+
+  prove every i in 0..finishes.size {
+    if finishes[i] is some(finish) {
+      finish.standing.place == 1 + count_before(finishes, finish.standing.column)
+    }
+  } by {
+    if finishes[i] is some(finish) { same_count(places, finishes, finish.standing.column) }
+  }
+}
+
+proof fn same_count(places: [Standing?], finishes: [Finish?], column: Int) {
+  require places.size == finishes.size
+    and every i in 0..places.size { finishes[i]?.standing == places[i] }
+  claim places.count(other => other is some(theirs) and theirs.column < column)
+    == count_before(finishes, column)
+
+  if places.size > 0 {
+    same_count(places[..places.size - 1], finishes[..places.size - 1], column)
+  }
+}
+
+pub spec fn has_distinct_lanes(dnfs: [Dnf]) -> Bool {
+  every a in dnfs {
+    every b in dnfs {
+      if a.lane == b.lane { a == b }
+    }
+  }
+}
+
 pub fn judge(heat: Race) -> Verdict {
   claim if succeeds { result.finishes.size == heat.boats.size }
 
@@ -173,6 +218,10 @@ pub fn judge(heat: Race) -> Verdict {
     }
   }
 
+  claim if succeeds {
+    is_numbered(result.finishes) and has_distinct_lanes(result.dnfs)
+  }
+
   world = Scene(heat)
   results = standings.of_race(heat)
   frame = film.frame(world, results.filter_map(standing => standing?.column))
@@ -181,6 +230,8 @@ pub fn judge(heat: Race) -> Verdict {
     invariant every dnf in dnfs {
       any done in 0..i { results[done] is none and dnf.is_true_of(heat, frame, done) }
     }
+
+    invariant has_distinct_lanes(dnfs)
 
     standing = entry else {
       finishes.push(none)
@@ -201,6 +252,8 @@ pub fn judge(heat: Race) -> Verdict {
       early_paddle: early_paddle(world.kayaks[i], frame, standing.column),
     })
   }
+
+  proof numbering_is_kept(results, finishes)
 
   Verdict { film: frame, finishes, dnfs: dnfs.sorted_by(dnf => dnf.lane) }
 }
