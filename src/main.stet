@@ -126,6 +126,11 @@ fn save(folder: Path, practice: Str, answer: Str) {
 }
 
 fn save_set(folder: Path, heats: [Race]) {
+  // Nothing is saved until the folder has been found empty.
+  claim before io.save(_, _, _) {
+    any io.list_names(listed) returned names { listed == folder and names.is_empty() }
+  }
+
   io.make_folders(folder)
 
   // Without the lock, two runs could both find the folder empty.
@@ -140,11 +145,20 @@ fn save_set(folder: Path, heats: [Race]) {
   io.save("{folder}/handout/calls.txt", calls.blank_sheet(heats))
 }
 
+fn key_file(folder: Path, name: Str) -> Path { "{folder}/key/{name}" }
+
 fn save_exercise(folder: Path, number: Int, heat: Race) {
+  // The answer and the race only go in the key, and the handout only gets the practice picture.
+  claim before io.save(path, contents, _) {
+    path == key_file(folder, "{number}.json")
+      or path == key_file(folder, "{number}.svg")
+      or Sheet.practice returned contents
+  }
+
   answer = verdict.judge(heat) catch _ { panic("a seeded race has been judged already") }
   (practice, marked) = pages(heat, answer)
-  io.save("{folder}/key/{number}.json", heat.to_file())
-  io.save("{folder}/key/{number}.svg", marked)
+  io.save(key_file(folder, "{number}.json"), heat.to_file())
+  io.save(key_file(folder, "{number}.svg"), marked)
   io.save("{folder}/handout/{number}.svg", practice)
 }
 
@@ -180,6 +194,11 @@ fn read_paper(file: cli.File, lanes: [List<Lane>]) -> Paper {
 }
 
 fn mark(folder: cli.File, files: [cli.File]) {
+  // It writes nothing, and prints no marks if anything is refused.
+  claim never uses files except [files.read]
+  claim never uses Stdout except [print]
+  claim if fails :refused(_) { print never called }
+
   key = read_key(folder)
   lanes = key.map(marking.lanes)
   print(scores.report(key, files.map(file => read_paper(file, lanes))))

@@ -43,3 +43,9 @@ pub fn report(key: [Verdict], papers: [Paper]) -> Text {
   totals = Reason.all.map(reason => "{mistakes.count(other => other == reason)} {reason}")
   text + "Mistakes: {totals.join(", ")}\n"
 }
+
+pub proof fn a_copied_mark_is_right(answer: Verdict, entry: Entry) {
+  require if entry is :finisher(finish) { 1 <= finish.standing.place <= 20 }
+  claim calls.parse_call(mark_of(answer, entry)) is some(call)
+    and marking.is_right(answer, entry, call)
+}
