@@ -46,4 +46,4 @@
 - An exercise's heading may come again, with other lanes. A box that's given twice is refused even if it's blank, and so is a lane before any heading.
 - A `DNF?` never gets the hidden bow's allowance. A bow in view could only have arrived in its own column.
 - For `paddle` and `tie`, a hidden rival counts by its true column. A finisher that's called `DNF`, or a DNF that's given a place, is `order`.
-- Only a missing file ends a key. One that's there but can't be read is refused.
+- Only a missing file ends a key. One that's there but can't be read is refused, as is a link that's broken or leads out of the key's folder.

@@ -173,11 +173,13 @@ fn read_key(folder: cli.File) -> List<Verdict> {
   var key = List<Verdict>()
   loop {
     name = "{key.size + 1}.json"
-    source = io.read("{folder.path()}/{name}") catch e {
-      if e.reason is :missing and not key.is_empty() { return key }
-      fail Failure.refused("{e}")
-    }
+    file: Path = "{folder.path()}/{name}"
 
+    // A broken link exists, so it's refused and doesn't cut the key short.
+    is_there = io.exists(file) catch e { fail Failure.refused("{e}") }
+    if not is_there and not key.is_empty() { return key }
+
+    source = io.read(file) catch e { fail Failure.refused("{e}") }
     path = "{folder.text().trim_suffix("/")}/{name}"
     heat = race.parse(source) catch e { fail Failure.refused("{path}: {e}") }
     key.push(judge(heat) catch e { fail Failure.refused("{path}: {e.message()}") })

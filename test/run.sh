@@ -15,3 +15,14 @@ if [ -w /dev/full ]; then
   "$PROGRAM" invent 7 > /dev/full 2> err || code=$?
   [ "$code" = 3 ]
 fi
+
+# A broken link doesn't end a key, which would leave its exercises out of the score.
+mkdir key
+"$PROGRAM" invent 7 > key/1.json
+ln -s gone.json key/2.json
+: > ann.txt
+code=0
+"$PROGRAM" mark key ann.txt > marks 2> err || code=$?
+[ "$code" = 2 ]
+[ ! -s marks ]
+grep -q key/2.json err
