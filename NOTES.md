@@ -1,6 +1,7 @@
 # Notes
 
 ## Open questions
+- **Should a boat that crosses unseen and backs out again cost a trainee points?** Its race can have the very same practice picture as one in which it only arrives later, in view. The first answer has `?`s and the second has none, so one sheet scores differently in each. Marks follow the answer, so rule 8 only holds between races whose answers give the same times. The alternative is to doubt every boat whose spot was ever covered before it arrived, which would change many answers. Seeded boats never back up.
 - **Is it a `tie` mistake to give a finisher the same place as a boat that didn't finish?** The rule says "the same place as one it isn't" tied with, and "one" is read as a finisher, so that's `order`. The alternative is to count any boat that's given a place. The score is the same either way.
 
 ## Rules that must always hold
