@@ -18,7 +18,6 @@ fn share_lessons(edit rng: Rng, length: Length) -> List<Lesson> {
   prove every lesson: Lesson {
     length / 4 <= lessons.count(other => other == lesson) <= length.ceil_div(4)
   } by {
-    prove turns.count(other => other == lesson) == 1 by { cases lesson }
     if turns.find(lesson) is some(turn) { count_of_turns(lessons, lesson, turn) }
   }
 

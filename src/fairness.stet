@@ -49,7 +49,6 @@ pub proof fn a_lucky_guess_never_scores(heat: Race, other: Verdict, sheet: Calls
     }
   }
 
-  the_answer_is_possible(heat)
   if verdict.judge(heat) returns answer {
     if is_possible(other, heat)
         and other.film == answer.film
@@ -59,7 +58,8 @@ pub proof fn a_lucky_guess_never_scores(heat: Race, other: Verdict, sheet: Calls
   }
 }
 
-proof fn the_answer_is_possible(heat: Race) {
+// The real answer is one of those ways, so the claim above isn't empty.
+pub proof fn the_answer_is_possible(heat: Race) {
   claim if verdict.judge(heat) returns answer { is_possible(answer, heat) }
 }
 
@@ -154,7 +154,6 @@ proof fn goes_by_times(heat: Race, answer: Verdict, spans: [(Int, Int)?], index:
     }
 
   if answer.finishes[index] is some(finish) {
-    prove entry_in(answer, heat.boats[index].lane) == :finisher(finish)
     prove answer.is_settled(finish) == not is_in_doubt(spans, index)
     prove has_allowance(answer, finish)
       == (finish.sight.window.is_hidden() and is_alone(spans, index, answer.film.last))

@@ -133,25 +133,6 @@ proof fn numbering_is_kept(places: [Standing?], finishes: [Finish?]) {
   require standings.is_numbered(places) and places.size == finishes.size
   require every i in 0..places.size { finishes[i]?.standing == places[i] }
   claim is_numbered(finishes)
-
-  prove every i in 0..finishes.size {
-    if finishes[i] is some(finish) {
-      finish.standing.place == 1 + count_before(finishes, finish.standing.column)
-    }
-  } by {
-    if finishes[i] is some(finish) { same_count(places, finishes, finish.standing.column) }
-  }
-}
-
-proof fn same_count(places: [Standing?], finishes: [Finish?], column: Int) {
-  require places.size == finishes.size
-    and every i in 0..places.size { finishes[i]?.standing == places[i] }
-  claim places.count(other => other is some(theirs) and theirs.column < column)
-    == count_before(finishes, column)
-
-  if places.size > 0 {
-    same_count(places[..places.size - 1], finishes[..places.size - 1], column)
-  }
 }
 
 pub spec fn has_distinct_lanes(dnfs: [Dnf]) -> Bool {
