@@ -1,15 +1,15 @@
 # Notes
 
 ## Open questions
-- **Should a boat that crosses unseen and backs out again cost a trainee points?** Its race can have the very same practice picture as one in which it only arrives later, in view. The first answer has `?`s and the second has none, so one sheet scores differently in each. Marks follow the answer, so rule 8 only holds between races whose answers give the same times. The alternative is to doubt every boat whose spot was ever covered before it arrived, which would change many answers. Seeded boats never back up.
-- **Is it a `tie` mistake to give a finisher the same place as a boat that didn't finish?** The rule says "the same place as one it isn't" tied with, and "one" is read as a finisher, so that's `order`. The alternative is to count any boat that's given a place. The score is the same either way.
+- **May a close-up miss a hidden bow's true arrival?** It's meant to show where the bow reaches the line, but placing it by a time that the photo hides would give the answer away, and rules 5 and 10 come first. So it goes by the column in which the photo first shows the boat, and takes in the 70 before it. A bow that was hidden for longer arrived off its left edge. A boat that's never shown gets the photo's last columns, whether it finished or not.
+- **Is it all right that the close-ups' rulers give a rough order?** Each has to be near its bow, so boats that first show more than 10 columns apart may get different times. Closer boats get the same columns. The alternative is to give every lane the whole finish, which can be thousands of columns.
 
 ## Rules that must always hold
 1. A place goes by the first time that the bow reaches the line. A paddle never wins or loses a place.
 2. Boats that arrive in the same time column are tied, and no others are.
 3. The answer never claims that the picture settles a place when the bow is hidden, or when a boat ahead of it has yet to be seen.
 4. The picture agrees with the answer: every finisher's column is in it, and a bow in view first shows in the column that the answer marks.
-5. The practice picture doesn't give the answer away.
+5. The practice picture doesn't give the answer away, and nor does the place, size or order of its close-ups.
 6. A seed always gives the same race, and that race is close.
 7. A boat whose spot is covered as the picture ends is never given a sure DNF, and no place is called settled that its arrival during that cover could change.
 8. A lucky guess never scores: wherever each hidden bow or `DNF?` arrived, among the columns in which it could have, a sheet's score would be the same.
@@ -17,6 +17,8 @@
 10. A set's handout names no seed or lesson, and gives no answer away.
 11. The same command always gives the same set. No race comes twice in it, or in a neighboring seed's.
 12. `set` never changes a folder that isn't empty, and `mark` writes nothing. A refusal prints no marks.
+13. A close-up shows the photo's own pixels, and gives each column the same time as the photo does.
+14. `--zoom` changes only the practice page, and not its photo.
 
 ## Other rules
 - Column 0 is taken at time 0. A bow exactly on the line has arrived, and a time is its column's, so times are rounded up.
@@ -45,6 +47,11 @@
 - A set's calls.txt is saved last. A run that's cut short leaves a folder without it, which has to be emptied before another try.
 - A place's ending has to be its own, so `2th` is unreadable. So are `02`, `=DNF`, and a space inside a call. Spaces and tabs around a line's other words don't matter.
 - An exercise's heading may come again, with other lanes. A box that's given twice is refused even if it's blank, and so is a lane before any heading.
+- A boat that crosses unseen and backs out is marked by its answer, though another race may have the same picture. So rule 8 holds between races whose answers give the same times.
 - A `DNF?` never gets the hidden bow's allowance. A bow in view could only have arrived in its own column.
-- For `paddle` and `tie`, a hidden rival counts by its true column. A finisher that's called `DNF`, or a DNF that's given a place, is `order`.
+- For `paddle` and `tie`, a hidden rival counts by its true column. A finisher that's called `DNF`, or given the same place as a DNF, is `order`, and so is a DNF that's given a place.
 - Only a missing file ends a key. One that's there but can't be read is refused, as is a link that's broken or leads out of the key's folder.
+- A close-up is 100 columns wide, or the whole photo if that's less. It starts on a multiple of 10, unless the photo's end is in the way, so a bow has no fixed place in it.
+- Boats that first show within 10 columns of each other get the same columns, and so does a chain of such boats. Their close-ups are widened to hold them all.
+- A close-up has every row that its boat's hull could fill, so it may have more than 38.
+- Close-ups go in lane order, with as many to a row as the page has room for. The page is widened to fit at least two.
