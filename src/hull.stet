@@ -1,13 +1,16 @@
 // The shape of a hull, as the slice that the finish line cuts through it.
 import vectors { vec3 }
 import ./race { Hull }
-import ./shape { Shape }
+import ./shape { Bounds, Shape }
 
 // A bow that came to a point would be too thin to see as it reached the line, so its tip is blunt.
 const tip_height = 0.07
 const tip_half_width = 0.012
 
 const keel = -0.1
+
+// A raked bow's tip is this many times as high as the deck, and no part of any hull is higher.
+const rake = 1.3
 
 // The heights of a slice's top and bottom.
 data Profile { top: F64, bottom: F64 }
@@ -26,7 +29,7 @@ fn profile(hull: Hull, behind_bow: F64, fullness: F64) -> Profile {
   front = match hull.nose {
     :plumb => body
     :raked => {
-      tip = Profile { top: 1.3 * height, bottom: 1.3 * height - tip_height }
+      tip = Profile { top: rake * height, bottom: rake * height - tip_height }
       tip.toward(body, 1.0 - (1.0 - min(behind_bow / (0.25 * length), 1.0)).powi(2))
     }
     :round => {
@@ -53,4 +56,13 @@ pub fn slice(hull: Hull, lane_center: F64, behind_bow: F64) -> Shape? {
   // It's centered on the line, so its size along the course makes no difference.
   center = vec3(0.0, lane_center, (top + bottom) / 2.0)
   shape.upright(center, vec3(1.0, half_width, (top - bottom) / 2.0))
+}
+
+// Returns a box on the line that holds all that's above the water of any slice.
+pub fn envelope(hull: Hull, lane_center: F64) -> Bounds {
+  half_beam = F64(hull.beam) / 2.0
+  Bounds {
+    low: vec3(0.0, lane_center - half_beam, 0.0),
+    high: vec3(0.0, lane_center + half_beam, rake * F64(hull.height)),
+  }
 }

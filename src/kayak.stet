@@ -4,7 +4,7 @@ import ./hull
 import ./paddler { Part }
 import ./race { Boat, Camera, Hull, Lane }
 import ./ramp { Point, Ramp }
-import ./shape { Shape }
+import ./shape { Bounds, Shape }
 import ./track { Track }
 
 const seat_spacing = 1.1
@@ -66,6 +66,8 @@ pub fn Kayak.hull_slice(self, column: Int) -> Shape? {
 pub fn Kayak.tip(self) -> Shape {
   hull.slice(@hull, @lane_center, 0.0) else panic("a hull starts at its tip")
 }
+
+pub fn Kayak.hull_envelope(self) -> Bounds { hull.envelope(@hull, @lane_center) }
 
 // Whether the boat is moving, with its hull or the sweep of a paddle across the line.
 pub fn Kayak.is_passing(self, column: Int) -> Bool {
