@@ -1,3 +1,4 @@
+import ./practice_sheet
 import ./race { Boat, Camera, Race }
 import ./samples { race_of, steady }
 import ./scene { Scene }
@@ -12,7 +13,7 @@ fn pages_of(heat: Race) -> (Text, Text) {
   answer = verdict.judge(heat)
   world = Scene(heat)
   base = Sheet(heat.title, world, strip.develop(world, answer.film))
-  (base.practice(), page(base, heat, answer))
+  (practice_sheet.page(base, world, none), page(base, heat, answer))
 }
 
 test "a line touches the front of a bow, and is dashed if the bow is hidden" {

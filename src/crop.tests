@@ -1,6 +1,5 @@
 import ./race { Boat, Camera, Hull, Race, SpeedPoint }
 import ./samples { low_camera, race_of, steady }
-import ./strip
 import ./verdict
 
 fn crops_of(heat: Race) -> List<Crop> { of_boats(Scene(heat), verdict.judge(heat).film) }

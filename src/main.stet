@@ -6,6 +6,7 @@ import ./calls
 import ./course
 import ./film
 import ./marking
+import ./practice_sheet
 import ./race { Lane, Race }
 import ./scene { Scene }
 import ./scores { Paper }
@@ -72,7 +73,7 @@ fn judge(heat: Race) -> Verdict {
 fn pages(heat: Race, answer: Verdict) -> (Text, Text) {
   world = Scene(heat)
   page = Sheet(heat.title, world, strip.develop(world, answer.film))
-  (page.practice(), answer_sheet.page(page, heat, answer))
+  (practice_sheet.page(page, world, none), answer_sheet.page(page, heat, answer))
 }
 
 fn draw(heat: Race, output: Output) {
@@ -90,7 +91,7 @@ fn draw(heat: Race, output: Output) {
   // Both pictures are saved, and neither in place of the other.
   claim if succeeds { save returned _ }
   claim before save(_, practice, marked_answer) {
-    Sheet.practice returned practice and answer_sheet.page returned marked_answer
+    practice_sheet.page returned practice and answer_sheet.page returned marked_answer
   }
 
   answer = judge(heat)
@@ -152,7 +153,7 @@ fn save_exercise(folder: Path, number: Int, heat: Race) {
   claim before io.save(path, contents, _) {
     path == key_file(folder, "{number}.json")
       or path == key_file(folder, "{number}.svg")
-      or Sheet.practice returned contents
+      or practice_sheet.page returned contents
   }
 
   answer = verdict.judge(heat) catch _ { panic("a seeded race has been judged already") }

@@ -185,8 +185,3 @@ pub fn Sheet.page(self, kind: Str, advice: Str, marks: Str, body_width: Int, hei
 
     """
 }
-
-pub fn Sheet.practice(self) -> Text {
-  advice = "Place each boat by its bow, never its paddle. Bows in one column are tied. Write ? where the picture can't tell you."
-  @page("Practice", advice, "", @width(), @bottom())
-}

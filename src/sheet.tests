@@ -1,3 +1,4 @@
+import ./practice_sheet
 import ./race { Camera, Race }
 import ./samples { race_of, steady }
 
@@ -6,16 +7,18 @@ fn sheet_of(heat: Race, film: Film) -> Sheet {
   Sheet(heat.title, world, strip.develop(world, film))
 }
 
+fn practice_of(heat: Race, film: Film) -> Text {
+  practice_sheet.page(sheet_of(heat, film), Scene(heat), none)
+}
+
 test "a title can't add markup" {
   heat = Race { ..race_of([steady(1, 5)]), title: "<script>Tom & Jo</script>" }
-  expect sheet_of(heat, Film { first: 0, last: 1 })
-    .practice()
-    .contains("&lt;script&gt;Tom &amp; Jo")
+  expect practice_of(heat, Film { first: 0, last: 1 }).contains("&lt;script&gt;Tom &amp; Jo")
 }
 
 test "the ruler puts a time at the middle of its column" {
   heat = race_of([steady(1, 5)], Camera { column_ms: 2, rows: 100 })
-  page = sheet_of(heat, Film { first: 490, last: 510 }).practice()
+  page = practice_of(heat, Film { first: 490, last: 510 })
   expect page.contains("<text x='146.5' y='228'>1.00 s</text>")
   expect page.contains("<path d='M146 100h1v100h-1z'><title>1.000 s</title>")
 }

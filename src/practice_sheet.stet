@@ -1,0 +1,99 @@
+// The practice picture: the photo, and under it a close-up for each boat if those were asked for.
+// Nothing here knows the result.
+import ./crop { Crop }
+import ./scene { Scene }
+import ./sheet { Sheet, faint_ink, ink, margin }
+import ./wording
+
+// The side of the square that a pixel becomes.
+pub type Zoom = Int where 2 <= it <= 8
+
+// From its top, a close-up has its label, ticks, the picture, more ticks and their times.
+const label_width = 76
+const picture_top = 40
+const times_gap = 16
+const time_size = 12
+const columns_per_time = 10
+
+const gap = 32
+
+// The ticks are above and below, to lay a straightedge on. The times read upward, so that there's
+// room for as many at every zoom.
+fn ruler(base: Sheet, part: Crop, zoom: Zoom) -> Text {
+  below = picture_top + part.rows * zoom
+  var marks = "", times = ""
+  for column in part.columns.first..=part.columns.last {
+    // A column's instant is at its middle.
+    x = (F64(column - part.columns.first) + 0.5) * F64(zoom)
+    has_time = column % columns_per_time == 0
+    size = if has_time { 12 } else if column % 5 == 0 { 8 } else { 5 }
+    marks.add("M{x} {below}v{size}M{x} {picture_top}v-{size}")
+    if has_time {
+      y = below + times_gap
+      time = wording.time(base.camera, column)
+      times.add("<text x='{x}' y='{y}' dy='4' transform='rotate(-90 {x} {y})'>{time}</text>")
+    }
+  }
+
+  """
+    <path d='{marks}' stroke='{ink}' shape-rendering='crispEdges'/>
+    <g text-anchor='end' font-size='{time_size}'>{times}</g>
+    """
+}
+
+fn close_up(base: Sheet, part: Crop, zoom: Zoom, x: Int, y: Int) -> Text {
+  left = part.columns.first - base.film.first
+  columns = part.columns.width()
+  """
+    <g class='close-up' transform='translate({x} {y})'>
+    <text x='0' y='16'>Lane</text>
+    {sheet.lane_chip(part.lane, label_width - 32, 11)}<svg y='{picture_top}' width='{columns * zoom}' height='{part.rows * zoom}' viewBox='{left} {part.top} {columns} {part.rows}'><use href='#photo'/></svg>
+    {ruler(base, part, zoom)}
+    </g>
+
+    """
+}
+
+// Cells of one size, in rows. A cell includes the gap to its right and below it.
+data Grid { top: Int, cell_width: Int, cell_height: Int, across: Int, count: Int }
+
+fn Grid.x(self, index: Int) -> Int { margin + index % @across * @cell_width }
+
+fn Grid.y(self, index: Int) -> Int { @top + index / @across * @cell_height }
+
+fn Grid.right(self) -> Int { margin + min(@across, @count) * @cell_width }
+
+fn Grid.bottom(self) -> Int { @top + @count.ceil_div(@across) * @cell_height }
+
+// There are at least two to a row, so that lanes can be compared side by side.
+fn lay_out(base: Sheet, parts: [Crop], zoom: Zoom, top: Int) -> Grid {
+  columns = parts.map(part => part.columns.width()).max() else panic("a race has a boat")
+  rows = parts.map(part => part.rows).max() else panic("a race has a boat")
+  longest_time = sheet.room_for(wording.time(base.camera, base.film.last), time_size)
+  cell_width = max(columns * zoom, label_width) + gap
+  Grid {
+    top,
+    cell_width,
+    cell_height: picture_top + rows * zoom + times_gap + longest_time,
+    across: max((base.width() - margin) / cell_width, 2),
+    count: parts.size,
+  }
+}
+
+pub fn page(base: Sheet, world: Scene, wanted: Zoom?) -> Text {
+  advice = "Place each boat by its bow, never its paddle. Bows in one column are tied. Write ? where the picture can't tell you."
+  zoom = wanted else return base.page("Practice", advice, "", base.width(), base.bottom())
+
+  parts = crop.of_boats(world, base.film)
+  grid = lay_out(base, parts, zoom, base.bottom() + 60)
+  var marks = """
+    <text x='{margin}' y='{grid.top - 40}' font-size='18' font-weight='bold'>Close-ups</text>
+    <text x='{margin}' y='{grid.top - 18}' fill='{faint_ink}'>Each tick is one column. Compare lanes by their times. Every boat has a close-up, even if its bow is hidden or never arrives.</text>
+
+    """
+  for index, part in parts {
+    marks.add(close_up(base, part, zoom, grid.x(index), grid.y(index)))
+  }
+
+  base.page("Practice", advice, marks, max(base.width(), grid.right()), grid.bottom())
+}
