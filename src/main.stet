@@ -6,7 +6,7 @@ import ./calls
 import ./course
 import ./film
 import ./marking
-import ./practice_sheet
+import ./practice_sheet { Zoom }
 import ./race { Lane, Race }
 import ./scene { Scene }
 import ./scores { Paper }
@@ -35,12 +35,14 @@ data Wish {
 data Output {
   out: cli.File,  // the folder to save the pictures in
   quiet: Bool,    // don't print the answer
+  zoom: Zoom?,    // add a close-up of each bow to the practice page, N times the size
 }
 
 data Class {
-  races: course.Length = 8,     // how many exercises there are
+  races: course.Length = 8,  // how many exercises there are
   boats: seeded.FieldSize = 6,  // how many boats race in each
-  out: cli.File,                // a new or empty folder to save them in
+  out: cli.File,  // a new or empty folder to save them in
+  zoom: Zoom?,  // add a close-up of each bow to the handout's pages, N times the size
 }
 
 Command is cli.Cli
@@ -70,10 +72,10 @@ fn judge(heat: Race) -> Verdict {
 }
 
 // Returns the practice picture and the answer.
-fn pages(heat: Race, answer: Verdict) -> (Text, Text) {
+fn pages(heat: Race, answer: Verdict, zoom: Zoom?) -> (Text, Text) {
   world = Scene(heat)
   page = Sheet(heat.title, world, strip.develop(world, answer.film))
-  (practice_sheet.page(page, world, none), answer_sheet.page(page, heat, answer))
+  (practice_sheet.page(page, world, zoom), answer_sheet.page(page, heat, answer))
 }
 
 fn draw(heat: Race, output: Output) {
@@ -95,7 +97,7 @@ fn draw(heat: Race, output: Output) {
   }
 
   answer = judge(heat)
-  (practice, marked) = pages(heat, answer)
+  (practice, marked) = pages(heat, answer, output.zoom)
   save(output.out.path(), practice, marked) catch e { fail Failure.not_saved("{e}") }
   if not output.quiet { print(wording.report(heat, answer)) }
 }
@@ -126,7 +128,7 @@ fn save(folder: Path, practice: Str, answer: Str) {
   io.save(answer_file(folder), answer)
 }
 
-fn save_set(folder: Path, heats: [Race]) {
+fn save_set(folder: Path, heats: [Race], zoom: Zoom?) {
   // Nothing is saved until the folder has been found empty.
   claim before io.save(_, _, _) {
     any io.list_names(listed) returned names { listed == folder and names.is_empty() }
@@ -140,7 +142,7 @@ fn save_set(folder: Path, heats: [Race]) {
 
   io.make_folders("{folder}/key")
   io.make_folders("{folder}/handout")
-  for index, heat in heats { save_exercise(folder, index + 1, heat) }
+  for index, heat in heats { save_exercise(folder, index + 1, heat, zoom) }
 
   // This goes last, so that a set that has it is whole.
   io.save("{folder}/handout/calls.txt", calls.blank_sheet(heats))
@@ -148,7 +150,7 @@ fn save_set(folder: Path, heats: [Race]) {
 
 fn key_file(folder: Path, name: Str) -> Path { "{folder}/key/{name}" }
 
-fn save_exercise(folder: Path, number: Int, heat: Race) {
+fn save_exercise(folder: Path, number: Int, heat: Race, zoom: Zoom?) {
   // The answer and the race only go in the key, and the handout only gets the practice picture.
   claim before io.save(path, contents, _) {
     path == key_file(folder, "{number}.json")
@@ -157,14 +159,14 @@ fn save_exercise(folder: Path, number: Int, heat: Race) {
   }
 
   answer = verdict.judge(heat) catch _ { panic("a seeded race has been judged already") }
-  (practice, marked) = pages(heat, answer)
+  (practice, marked) = pages(heat, answer, zoom)
   io.save(key_file(folder, "{number}.json"), heat.to_file())
   io.save(key_file(folder, "{number}.svg"), marked)
   io.save("{folder}/handout/{number}.svg", practice)
 }
 
 fn set(seed: Int, class: Class) {
-  save_set(class.out.path(), course.races(seed, class.races, class.boats)) catch e {
+  save_set(class.out.path(), course.races(seed, class.races, class.boats), class.zoom) catch e {
     fail if e.reason is :not_empty { Failure.refused("{e}") } else { Failure.not_saved("{e}") }
   }
 }
@@ -212,7 +214,7 @@ fn print(text: Str) {
 }
 
 fn run(command: Command) {
-  // -q and --out get through to the drawing.
+  // -q, --out and --zoom get through to the drawing.
   claim before draw(_, used) {
     match command {
       :draw(_, output) | :close(_, _, output) => identical(used, output)

@@ -150,7 +150,7 @@ fn brief_duel(title: race.Label) -> Race {
 test "a power cut never leaves a blank sheet in a set that isn't whole"
     with Fs, Disk, FileInfo, FileControl = FakeDisk.new() {
   Disk.power_loss_after = each(0..50)
-  save_set("course", [brief_duel("A")]) catch _ {}
+  save_set("course", [brief_duel("A")], none) catch _ {}
   Disk.restart(each(0..3))
   if io.exists("course/handout/calls.txt") {
     expect io.exists("course/key/1.json") and io.exists("course/key/1.svg")
@@ -160,7 +160,7 @@ test "a power cut never leaves a blank sheet in a set that isn't whole"
 
 fn save_brief_set() -> u8 {
   [title] = Env.args() else panic("the test gives a title")
-  save_set("course", [brief_duel(title.text())]) catch _ { return 2 }
+  save_set("course", [brief_duel(title.text())], none) catch _ { return 2 }
   0
 }
 
@@ -423,5 +423,120 @@ test "a key ends at a missing race, and not at one that can't be read" with scen
     write_file("key/2.json/notes.txt", "")
     result = run_command("mark key ann.txt")
     expect result.exit_code == 2 and result.stdout == "" and result.stderr.contains("key/2.json")
+  })
+}
+
+const heat_2 = `
+  {"title":"Heat 2","camera":{"column_ms":2,"rows":400},"boats":[
+  {"lane":1,"start":2.008,"speeds":[{"at":0,"speed":4}],"name":"Ada"},
+  {"lane":2,"start":2,"speeds":[{"at":0,"speed":4}],"name":"Bo"},
+  {"lane":4,"start":2.008,"speeds":[{"at":0,"speed":4}],"name":"Cleo"},
+  {"lane":5,"start":2.016,"speeds":[{"at":0,"speed":4}],"name":"Dev"}]}
+  `
+
+const on_the_line = `
+  {"title":"On the line","camera":{"column_ms":5,"seconds":0.05,"rows":300},"boats":[
+  {"lane":1,"start":0.04,"speeds":[{"at":0,"speed":4}]},
+  {"lane":2,"start":0.02,"speeds":[{"at":0,"speed":4}]}]}
+  `
+
+fn close_ups_in(path: Str) -> Int? { read_file(path)?.count("class='close-up'") }
+
+test "a zoom adds close-ups, and changes neither the answer nor what's printed" with scenarios {
+  heat_2_order = """
+    Heat 2
+    1st    lane 2    0.500 s  Bo
+    =2nd   lane 1    0.502 s  Ada
+           Tied with lane 4, in the same column.
+    =2nd   lane 4    0.502 s  Cleo
+           Tied with lane 1, in the same column.
+    4th    lane 5    0.504 s  Dev
+
+    """
+  (command, zoom, boats, order) = each(
+    ("draw heat.json", 4, 4, heat_2_order),
+    ("draw short.json", 2, 2, "On the line\n1st    lane 2    0.005 s\n2nd    lane 1    0.010 s\n"),
+    (
+      "close 7 --lesson margin --boats 3",
+      3,
+      3,
+      "K1 sprint, seed 7\n1st    lane 1    2.067 s  Fen\n2nd    lane 2    2.070 s  Dev\n3rd    lane 3    2.085 s  Ada\n",
+    ),
+  )
+  with_tool(() => {
+    write_file("heat.json", heat_2)
+    write_file("short.json", on_the_line)
+    expect run_command("{command} --zoom {zoom} -o near") == CommandResult { stdout: order }
+    expect run_command("{command} -o far") == CommandResult { stdout: order }
+    expect close_ups_in("near/practice.svg") == boats and close_ups_in("far/practice.svg") == 0
+    expect read_file("near/answer.svg") == read_file("far/answer.svg")
+  })
+}
+
+test "a full course is drawn at the largest zoom" with scenarios {
+  var boats = List<Text>(), order = "Full course\n"
+  for lane in 1..=20 {
+    boats.push(
+      "\{\"lane\":{lane},\"start\":2.{(40 - 2 * lane).zero_pad(2)},\"speeds\":[\{\"at\":0,\"speed\":4}]}"
+    )
+  }
+
+  for place in 1..=20 {
+    order.add(
+      "{wording.ordinal(place).pad_end(7)}lane {"{21 - place}".pad_end(5)}0.{495 + 5 * place} s\n"
+    )
+  }
+
+  camera = `{"column_ms":5,"distance":100,"height":40,"rows":1000}`
+  with_tool(() => {
+    write_file(
+      "full.json",
+      "\{\"title\":\"Full course\",\"camera\":{camera},\"boats\":[{boats.join(",")}]}",
+    )
+    expect run_command("draw full.json --zoom 8 -o full") == CommandResult { stdout: order }
+    expect close_ups_in("full/practice.svg") == 20
+  })
+}
+
+test "a set's handout gets the close-ups that draw gives, and is marked as before" with scenarios {
+  with_tool(() => {
+    expect run_command("set 7 --races 1 --boats 3 --zoom 5 -o course") == CommandResult {}
+    expect run_command("draw course/key/1.json --zoom 5 -q -o heat") == CommandResult {}
+    expect close_ups_in("course/handout/1.svg") == 3
+    expect read_file("course/handout/1.svg") == read_file("heat/practice.svg")
+    expect read_file("course/key/1.svg") == read_file("heat/answer.svg")
+
+    write_file("ann.txt", "exercise 1\nlane 1: 3\nlane 2: 1\nlane 3: 2\n")
+    marks = """
+      ann.txt: 1 of 3
+        exercise 1, lane 2: 1 should be 2nd (paddle)
+        exercise 1, lane 3: 2 should be 1st (order)
+      Mistakes: 0 blank, 0 guess, 0 doubt, 1 paddle, 0 tie, 1 order
+
+      """
+    expect run_command("mark course/key ann.txt") == CommandResult { stdout: marks }
+  })
+}
+
+test "any other zoom is refused by name, and nothing is saved" with scenarios {
+  command = each("draw duel.json", "close 7", "set 7 --races 1 --boats 3")
+  zoom = each("1", "9", "0", "-2", "2.5", "big")
+  with_tool(() => {
+    result = run_command("{command} --zoom {zoom} -o out")
+    expect result.exit_code == 2 and result.stdout == "" and result.stderr.contains("--zoom")
+    expect read_file("out/practice.svg") is none and read_file("out/key/1.json") is none
+  })
+}
+
+test "only the commands that draw take a zoom, and their help shows it" with scenarios {
+  with_tool(() => {
+    for command in ["draw", "close", "set"] {
+      expect run_command("{command} --help").stdout.contains("--zoom N")
+    }
+
+    for command in ["invent 7", "mark key ann.txt"] {
+      result = run_command("{command} --zoom 4")
+      expect result.exit_code == 2 and result.stdout == "" and result.stderr.contains("--zoom")
+    }
   })
 }
