@@ -12,10 +12,12 @@ pub type Zoom = Int where 2 <= it <= 8
 const label_width = 76
 const picture_top = 40
 const times_gap = 16
-const time_size = 12
 const columns_per_time = 10
 
 const gap = 32
+
+// A wide page is printed small, so the times grow with the columns.
+fn time_size(zoom: Zoom) -> Int { 8 + 2 * zoom }
 
 // The ticks are above and below, to lay a straightedge on. The times read upward, so that there's
 // room for as many at every zoom.
@@ -31,13 +33,13 @@ fn ruler(base: Sheet, part: Crop, zoom: Zoom) -> Text {
     if has_time {
       y = below + times_gap
       time = wording.time(base.camera, column)
-      times.add("<text x='{x}' y='{y}' dy='4' transform='rotate(-90 {x} {y})'>{time}</text>")
+      times.add("<text x='{x}' y='{y}' dy='0.35em' transform='rotate(-90 {x} {y})'>{time}</text>")
     }
   }
 
   """
     <path d='{marks}' stroke='{ink}' shape-rendering='crispEdges'/>
-    <g text-anchor='end' font-size='{time_size}'>{times}</g>
+    <g text-anchor='end' font-size='{time_size(zoom)}'>{times}</g>
     """
 }
 
@@ -69,7 +71,7 @@ fn Grid.bottom(self) -> Int { @top + @count.ceil_div(@across) * @cell_height }
 fn lay_out(base: Sheet, parts: [Crop], zoom: Zoom, top: Int) -> Grid {
   columns = parts.map(part => part.columns.width()).max() else panic("a race has a boat")
   rows = parts.map(part => part.rows).max() else panic("a race has a boat")
-  longest_time = sheet.room_for(wording.time(base.camera, base.film.last), time_size)
+  longest_time = sheet.room_for(wording.time(base.camera, base.film.last), time_size(zoom))
   cell_width = max(columns * zoom, label_width) + gap
   Grid {
     top,
@@ -88,7 +90,7 @@ pub fn page(base: Sheet, world: Scene, wanted: Zoom?) -> Text {
   grid = lay_out(base, parts, zoom, base.bottom() + 60)
   var marks = """
     <text x='{margin}' y='{grid.top - 40}' font-size='18' font-weight='bold'>Close-ups</text>
-    <text x='{margin}' y='{grid.top - 18}' fill='{faint_ink}'>Each tick is one column. Compare lanes by their times. Every boat has a close-up, even if its bow is hidden or never arrives.</text>
+    <text x='{margin}' y='{grid.top - 18}' fill='{faint_ink}'>Each column has a tick at its middle. Compare lanes by their times. Every boat has a close-up, even if its bow is hidden or never arrives.</text>
 
     """
   for index, part in parts {
