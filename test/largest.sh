@@ -1,6 +1,7 @@
 #!/bin/sh
 # Draws the largest picture that the limits allow: 20 lanes of four-seaters, 2,000 rows and almost
-# 30,000 columns. slow/longest.sh sets the two variables, to do so at the end of an hour.
+# 30,000 columns, at the largest zoom. slow/longest.sh sets the two variables, to do so at the end of
+# an hour.
 set -eu
 
 boats=
@@ -11,9 +12,10 @@ done
 camera="{\"column_ms\":0.1,\"seconds\":${CAMERA_SECONDS:-10},\"rows\":2000}"
 echo "{\"camera\":$camera,\"boats\":[$boats]}" > race.json
 
-"$PROGRAM" draw race.json --out heat > order
+"$PROGRAM" draw race.json --zoom 8 --out heat > order
 [ "$(grep -c '^[=0-9].* lane ' order)" = 20 ]
 grep -q "<image id='photo' width='299[0-9][0-9]' height='2000'" heat/answer.svg
+[ "$(grep -c "class='close-up'" heat/practice.svg)" = 20 ]
 
 # Its marks, copied onto a sheet, get every point.
 mkdir key

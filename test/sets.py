@@ -53,3 +53,12 @@ run("set", 7, "-o", "empty")
 run("set", 7, "-o", "new/nested")
 assert files("empty") == files("new/nested")
 assert files("empty")["handout/calls.txt"] == blank_sheet(8, 6)
+
+# With a zoom, the key is as before, and the handout has the pages that draw gives with that zoom.
+run("set", 7, "--zoom", 8, "-o", "zoomed")
+expected = files("empty")
+for number in range(1, 9):
+    run("draw", f"empty/key/{number}.json", "--zoom", 8, "-o", "heat")
+    page = expected[f"handout/{number}.svg"] = files("heat")["practice.svg"]
+    assert page.count(b"class='close-up'") == 6
+assert files("zoomed") == expected
