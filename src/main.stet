@@ -78,6 +78,12 @@ fn pages(heat: Race, answer: Verdict, zoom: Zoom?) -> (Text, Text) {
   (practice_sheet.page(page, world, zoom), answer_sheet.page(page, heat, answer))
 }
 
+pub proof fn a_zoom_leaves_the_answer_alone(heat: Race, answer: Verdict, zoom: Zoom) {
+  claim if pages(heat, answer, zoom) returns zoomed {
+    if pages(heat, answer, none) returns plain { zoomed.1 == plain.1 }
+  }
+}
+
 fn draw(heat: Race, output: Output) {
   // What's printed is this race's own answer, and -q keeps it from a trainee who's watching.
   claim before print(text) {

@@ -67,8 +67,25 @@ fn Grid.right(self) -> Int { margin + min(@across, @count) * @cell_width }
 
 fn Grid.bottom(self) -> Int { @top + @count.ceil_div(@across) * @cell_height }
 
+// No cell overlaps a later one, or leaves the grid.
+pub proof fn cells_are_apart(grid: Grid, one: Int, later: Int) {
+  require grid.across > 0 and grid.cell_width > 0 and grid.cell_height > 0
+  require 0 <= one < grid.count
+  claim margin <= grid.x(one) and grid.x(one) + grid.cell_width <= grid.right()
+  claim grid.top <= grid.y(one) and grid.y(one) + grid.cell_height <= grid.bottom()
+  claim if one < later {
+    grid.x(one) + grid.cell_width <= grid.x(later)
+      or grid.y(one) + grid.cell_height <= grid.y(later)
+  }
+}
+
 // There are at least two to a row, so that lanes can be compared side by side.
 fn lay_out(base: Sheet, parts: [Crop], zoom: Zoom, top: Int) -> Grid {
+  claim result.count == parts.size and result.top == top and result.across >= 2
+  claim every part in parts {
+    zoom * part.columns.width() < result.cell_width and zoom * part.rows < result.cell_height
+  }
+
   columns = parts.map(part => part.columns.width()).max() else panic("a race has a boat")
   rows = parts.map(part => part.rows).max() else panic("a race has a boat")
   longest_time = sheet.room_for(wording.time(base.camera, base.film.last), time_size(zoom))
