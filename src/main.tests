@@ -540,3 +540,64 @@ test "only the commands that draw take a zoom, and their help shows it" with sce
     }
   })
 }
+
+// Lane 1 hides the tip of lane 2's bow, but not the deck just behind it.
+const tip_hidden = `
+  {"camera":{"height":1,"column_ms":10},"boats":[
+  {"lane":1,"start":3.5,"speeds":[{"at":0,"speed":5}],"hull":{"height":0.26}},
+  {"lane":2,"start":5.001,"speeds":[{"at":0,"speed":5}],"hull":{"height":0.3,"nose":"round"}},
+  {"lane":3,"start":5,"speeds":[{"at":0,"speed":5}],"hull":{"height":0.4}}]}
+  `
+
+test "a bow whose tip is covered is hidden, though the deck behind the tip shows" with scenarios {
+  with_tool(() => {
+    write_file("race.json", tip_hidden)
+    order = """
+      Photo finish
+      1st    lane 1    0.700 s
+      2nd?   lane 3    1.000 s
+             The bow is in view, but can't be put before or after what's hidden in lane 2.
+             The picture alone cannot settle this place.
+      3rd?   lane 2    1.010 s
+             The bow is hidden behind lane 1, and could have arrived from 0.910 s to 1.540 s.
+             The picture alone cannot settle this place.
+
+      """
+    expect run_command("draw race.json --out heat") == CommandResult { stdout: order }
+  })
+}
+
+test "two races with one practice page give the same calls the same score" with scenarios {
+  lane_6 = `{"lane":6,"start":5.6,"speeds":[{"at":0,"speed":5}],"hull":{"height":0.5}}`
+  just_behind = tip_hidden.replace("}}]}", "}},{lane_6}]}")
+  level = just_behind.replace(
+    `"start":5.001,"speeds":[{"at":0,"speed":5}]`,
+    `"start":5,"speeds":[{"at":1,"speed":5},{"at":1.005,"speed":4.8},{"at":1.01,"speed":5}]`,
+  )
+  with_tool(() => {
+    for index, heat in [just_behind, level] {
+      write_file("key/{index + 1}.json", heat)
+      expect run_command("draw key/{index + 1}.json -q -o {index + 1}") == CommandResult {}
+    }
+
+    expect read_file("1/practice.svg") == read_file("2/practice.svg")
+
+    careful = "lane 1: 1st\nlane 2: ?\nlane 3: ?\nlane 6: ?\n"
+    bold = "lane 1: 1st\nlane 2: 3rd\nlane 3: 2nd\nlane 6: 4th\n"
+    write_file("ann.txt", "exercise 1\n{careful}exercise 2\n{careful}")
+    write_file("bob.txt", "exercise 1\n{bold}exercise 2\n{bold}")
+    marks = """
+      ann.txt: 8 of 8
+      bob.txt: 2 of 8
+        exercise 1, lane 2: 3rd should be 3rd? (guess)
+        exercise 1, lane 3: 2nd should be 2nd? (guess)
+        exercise 1, lane 6: 4th should be 4th? (guess)
+        exercise 2, lane 2: 3rd should be =2nd? (guess)
+        exercise 2, lane 3: 2nd should be =2nd? (guess)
+        exercise 2, lane 6: 4th should be 4th? (guess)
+      Mistakes: 0 blank, 6 guess, 0 doubt, 0 paddle, 0 tie, 0 order
+
+      """
+    expect run_command("mark key ann.txt bob.txt") == CommandResult { stdout: marks }
+  })
+}
