@@ -93,6 +93,13 @@ pub spec fn is_covered_to_the_end(world: Scene, film: Film, boat: Kayak, since: 
     and every column in since..=film.last { is_spot_covered(world, boat.tip(), boat.lane, column) }
 }
 
+// Whether the boat's tip would fill a pixel on the line, and be covered in each of the columns
+// `from..to`. If so, it could have touched the line unseen in any of them.
+pub spec fn is_tip_covered(world: Scene, boat: Kayak, from: Int, to: Int) -> Bool {
+  (any row in 0..world.camera.rows { fills_pixel(world, boat.tip(), row) })
+    and every column in from..to { is_spot_covered(world, boat.tip(), boat.lane, column) }
+}
+
 // Whether, in this column, something in the lane `by` is in front of any of those pixels.
 pub spec fn is_in_the_way(world: Scene, bow: Shape, lane: Lane, column: Int, by: Lane) -> Bool {
   opaque

@@ -1,3 +1,4 @@
+import random
 import ./race { Boat, Camera, Hull, Race }
 import ./samples { low_camera, race_of, steady }
 import ./strip
@@ -120,5 +121,36 @@ test "a bow that's called clear makes a difference to the picture" (
   // Lane 2 is yellow, so it has much more red than the water.
   expect any row in 0..200 {
     Int(on_time.pixel(0, row) & 0xff) > Int(late.pixel(0, row) & 0xff) + 40
+  }
+}
+
+fn pixels_of(heat: Race, column: Int) -> List<u32> {
+  photo = strip.develop(Scene(heat), Film { first: column, last: column })
+  List.filled_by(photo.rows, row => photo.pixel(0, row))
+}
+
+// Lane 1 is on the line in column 100, with its deck at every height in turn. Lane 2 is then a
+// millimeter short of the line in one race, and right on it in the other. This goes by the
+// developed pixels alone.
+test "a bow is hidden if its tip could have been on the line unseen, a column before" (seed: Int) {
+  var rng = random.new(seed)
+  column_ms = race.ColumnMs(rng.between(2, 20))
+  camera = Camera { column_ms, height: race.CameraHeight.units(rng.between(500, 2000)), rows: 400 }
+  hull = Hull {
+    height: race.DeckHeight.units(rng.between(150, 350)),
+    nose: rng.choice(race.Nose.all) else panic("there's a choice"),
+  }
+
+  run = 50 * column_ms.units  // millimeters
+  on_it = Boat { ..steady(2, race.StartDistance.units(run)), hull }
+  short = Boat { ..on_it, start: on_it.start + 0.001 }
+  near = steady(1, race.StartDistance.units(run - rng.between(0, 900)))
+  for deck in 150..=500 by 10 {
+    cover = Boat { ..near, hull: Hull { height: race.DeckHeight.units(deck) } }
+    heat = race_of([cover, short], camera)
+    if pixels_of(heat, 100) == pixels_of(race_of([cover, on_it], camera), 100) {
+      world = Scene(heat)
+      expect of_bow(world, Film { first: 99, last: 102 }, world.kayaks[1], 101).window.has(100)
+    }
   }
 }

@@ -285,3 +285,26 @@ pub proof fn no_unseen_dnf_could_change_a_settled_place(heat: Race, index: Int, 
     }
   }
 }
+
+// If a bow arrives while its tip is covered, or just as that cover ends, it may as well have done
+// so at any other of those times. No boat that's timed at one of them has a place with no ?.
+pub proof fn no_covered_tip_could_change_a_settled_place(
+  heat: Race,
+  index: Int,
+  from: Int,
+  to: Int,
+) {
+  require 0 <= index < heat.boats.size
+  claim if judge(heat) returns answer {
+    if answer.film.first <= from < to <= answer.film.last + 1
+        and sight.is_tip_covered(Scene(heat), Scene(heat).kayaks[index], from, to)
+        and answer.finishes[index] is some(unseen)
+        and from <= unseen.standing.column <= to {
+      every entry in answer.finishes {
+        if entry is some(finish) and answer.is_settled(finish) {
+          finish.standing.column < from or to < finish.standing.column
+        }
+      }
+    }
+  }
+}
