@@ -19,17 +19,18 @@
 12. `set` never changes a folder that isn't empty, and `mark` writes nothing. A refusal prints no marks.
 13. A close-up shows the photo's own pixels, and gives each column the same time as the photo does.
 14. `--zoom` changes only the practice page, and not its photo.
+15. Within README.md's limits, no place is called settled that a bow arriving with its tip covered could change.
 
 ## Other rules
 - Column 0 is taken at time 0. A bow exactly on the line has arrived, and a time is its column's, so times are rounded up.
 - A bow that's over the line and back between two columns hasn't crossed.
 - Tied boats share the higher place, and the next place is skipped: 1, 2, 2, 4.
-- A bow is in view if one whole pixel of it is. It's also hidden if its spot was covered in the column before, since it could have arrived then.
+- A bow is in view if one whole pixel of it is, and one of its tip's is clear too. A tip that would fill no whole pixel is never covered.
 - A hidden bow is always unsettled, even with no rival near it. Its doubt lasts while its spot is covered, even once its paddler has been seen.
 - A bow in view is unsettled if a hidden one could have arrived in its column.
 - A hidden bow could have arrived at any time until its spot is clear and the picture has shown a whole pixel of its hull or crew. A paddle or a reflection doesn't count. If that never happens, every later place gets a `?`.
 - A paddler or a paddle can hide a bow as a hull can, and so can the boat's own paddle. A hidden bow still gets its true place, with a `?`.
-- "Hidden behind" names only a finisher's cover on arrival: the nearest lanes in the way in its column, or in the column before if it's clear by then. Others may cover its spot during the rest of the times that are given, which never start before the picture does.
+- "Hidden behind" names only a finisher's cover on arrival: the nearest lanes in the way in its column, or in the column before if it's clear by then. Lanes that cover its tip are named too. Others may cover its spot during the rest of the times that are given, which never start before the picture does.
 - A paddle's time is its first in the picture. One that's already on the line as the picture starts is given no time.
 - A boat that doesn't reach the line by the camera's last column is listed as DNF. That column is the last one within the camera's seconds.
 - A DNF's spot is covered or clear by the same rule as a bow's, so its own paddle can hide it. That's judged in the picture's last column, which may be earlier than the camera's.

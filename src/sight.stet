@@ -73,37 +73,34 @@ spec fn lane_in_front(view: View, ray: Ray, bow: Shape, lane: Lane) -> Lane? {
   if seen.hit.depth < hit.depth { seen.lane } else { none }
 }
 
-// Whether, in this column, something is in front of a part of each pixel that the bow fills.
+// Whether the bow fills a pixel, and in this column something is in front of a part of each one.
 pub spec fn is_spot_covered(world: Scene, bow: Shape, lane: Lane, column: Int) -> Bool {
   opaque
-  every row in 0..world.camera.rows {
-    if fills_pixel(world, bow, row) {
-      any ray in world.rays(row) {
-        lane_in_front(world.view(column), ray, bow, lane) is not none
+  (any row in 0..world.camera.rows { fills_pixel(world, bow, row) })
+    and every row in 0..world.camera.rows {
+      if fills_pixel(world, bow, row) {
+        any ray in world.rays(row) {
+          lane_in_front(world.view(column), ray, bow, lane) is not none
+        }
       }
     }
-  }
+}
+
+// Whether the boat could have touched the line unseen in any of the columns `from..to`.
+pub spec fn is_tip_covered(world: Scene, boat: Kayak, from: Int, to: Int) -> Bool {
+  every column in from..to { is_spot_covered(world, boat.tip(), boat.lane, column) }
 }
 
 // Whether a boat that doesn't finish has a spot, which is covered from this column to the picture's
 // end. If so, it could have arrived in any of those columns unseen.
 pub spec fn is_covered_to_the_end(world: Scene, film: Film, boat: Kayak, since: Int) -> Bool {
-  film.first <= since <= film.last
-    and (any row in 0..world.camera.rows { fills_pixel(world, boat.tip(), row) })
-    and every column in since..=film.last { is_spot_covered(world, boat.tip(), boat.lane, column) }
+  film.first <= since <= film.last and is_tip_covered(world, boat, since, film.last + 1)
 }
 
-// Whether the boat's tip would fill a pixel on the line, and be covered in each of the columns
-// `from..to`. If so, it could have touched the line unseen in any of them.
-pub spec fn is_tip_covered(world: Scene, boat: Kayak, from: Int, to: Int) -> Bool {
-  (any row in 0..world.camera.rows { fills_pixel(world, boat.tip(), row) })
-    and every column in from..to { is_spot_covered(world, boat.tip(), boat.lane, column) }
-}
-
-// Whether, in this column, something in the lane `by` is in front of any of those pixels.
+// Whether a spot is covered in this column, with something in the lane `by` in front of it.
 pub spec fn is_in_the_way(world: Scene, bow: Shape, lane: Lane, column: Int, by: Lane) -> Bool {
   opaque
-  any row in 0..world.camera.rows {
+  is_spot_covered(world, bow, lane, column) and any row in 0..world.camera.rows {
     fills_pixel(world, bow, row)
       and any ray in world.rays(row) { lane_in_front(world.view(column), ray, bow, lane) == by }
   }
@@ -122,7 +119,7 @@ pub fn is_shown(world: Scene, boat: Kayak, column: Int) -> Bool {
   }
 }
 
-// The rows that a bow fills completely as it arrives, if nothing is in the way.
+// The rows that a slice of a bow fills completely, if nothing is in the way.
 type Spot { lane: Lane, bow: Shape, rows: List<Int> }
 
 spec fn Spot.is_in(self, world: Scene) -> Bool {
@@ -160,15 +157,19 @@ fn Spot.is_covered(self, world: Scene, column: Int) -> Bool {
   claim if @is_in(world) { result == is_spot_covered(world, @bow, @lane, column) }
 
   view = world.view(column)
-  @rows.all(row => world.rays(row).any(ray => @blocker(view, ray) is not none))
+  not @rows.is_empty()
+    and @rows.all(row => world.rays(row).any(ray => @blocker(view, ray) is not none))
 }
 
+// Returns the lanes that cover the spot, so none if it's clear.
 fn Spot.blockers(self, world: Scene, column: Int) -> List<Lane> {
   claim if @is_in(world) {
     every by: Lane {
       result.has(by) == is_in_the_way(world, @bow, @lane, column, by)
     }
   }
+
+  if not @is_covered(world, column) { return [] }
 
   view = world.view(column)
   var lanes = List<Lane>()
@@ -195,6 +196,62 @@ fn Spot.blockers(self, world: Scene, column: Int) -> List<Lane> {
   lanes.sorted()
 }
 
+// A finisher has two spots: that of its bow as it arrives, which may be well over the line, and
+// that of its tip. The bow is covered if either of them is.
+type Spots { arriving: Spot, tip: Spot }
+
+pub spec fn is_bow_covered(world: Scene, boat: Kayak, bow: Shape, column: Int) -> Bool {
+  opaque
+  is_spot_covered(world, bow, boat.lane, column)
+    or is_spot_covered(world, boat.tip(), boat.lane, column)
+}
+
+spec fn is_bow_behind(world: Scene, boat: Kayak, bow: Shape, column: Int, by: Lane) -> Bool {
+  opaque
+  is_in_the_way(world, bow, boat.lane, column, by)
+    or is_in_the_way(world, boat.tip(), boat.lane, column, by)
+}
+
+spec fn Spots.are_of(self, world: Scene, boat: Kayak) -> Bool {
+  opaque
+  @arriving.lane == boat.lane
+    and @arriving.is_in(world)
+    and @tip.lane == boat.lane
+    and @tip.is_in(world)
+    and identical(@tip.bow, boat.tip())
+}
+
+fn Spots.new(world: Scene, boat: Kayak, bow: Shape) -> Spots {
+  claim result.are_of(world, boat)
+  claim identical(result.arriving.bow, bow) and result.arriving.is_in(world)
+
+  Spots { arriving: Spot(world, boat.lane, bow), tip: Spot(world, boat.lane, boat.tip()) }
+}
+
+fn Spots.is_covered(self, world: Scene, column: Int) -> Bool {
+  claim every boat: Kayak {
+    if @are_of(world, boat) { result == is_bow_covered(world, boat, @arriving.bow, column) }
+  }
+
+  @arriving.is_covered(world, column) or @tip.is_covered(world, column)
+}
+
+fn Spots.blockers(self, world: Scene, column: Int) -> List<Lane> {
+  claim every boat: Kayak {
+    if @are_of(world, boat) {
+      result.is_empty() != is_bow_covered(world, boat, @arriving.bow, column) and every by: Lane {
+        result.has(by) == is_bow_behind(world, boat, @arriving.bow, column, by)
+      }
+    }
+  }
+
+  proof something_covers(world, @arriving.bow, @arriving.lane, column)
+  proof something_covers(world, @tip.bow, @tip.lane, column)
+
+  lanes = @arriving.blockers(world, column)
+  (lanes + @tip.blockers(world, column).filter(lane => not lanes.has(lane))).sorted()
+}
+
 pub data Sight {
   window: Window,
   hidden_by: List<Lane>,  // which may be the boat's own lane, if its paddle is in the way
@@ -205,31 +262,30 @@ pub data Sight {
 pub spec fn Sight.is_true_of(self, world: Scene, film: Film, boat: Kayak, arrival: Int) -> Bool {
   bow = boat.hull_slice(arrival) else return false
   Window { earliest, latest } = @window
-  covered_on_arrival = is_spot_covered(world, bow, boat.lane, arrival)
-  covered_just_before = is_spot_covered(world, bow, boat.lane, arrival - 1)
+  covered_on_arrival = is_bow_covered(world, boat, bow, arrival)
+  covered_just_before = is_bow_covered(world, boat, bow, arrival - 1)
   when_hidden = if covered_on_arrival { arrival } else { arrival - 1 }
 
   fills_pixel(world, bow, @row)
     and @window.is_hidden() == (covered_on_arrival or covered_just_before)
     and film.first <= earliest <= arrival <= latest <= film.last + 1
-    // The window opens when the spot is covered.
-    and (every column in earliest..arrival { is_spot_covered(world, bow, boat.lane, column) })
-    and (earliest == film.first or not is_spot_covered(world, bow, boat.lane, earliest - 1))
-    // It closes as soon as the spot is clear and the boat has been shown.
+    // The window opens when a spot is covered.
+    and (every column in earliest..arrival { is_bow_covered(world, boat, bow, column) })
+    and (earliest == film.first or not is_bow_covered(world, boat, bow, earliest - 1))
+    // It closes as soon as both are clear and the boat has been shown.
     and (latest > arrival) == covered_on_arrival
     and (every column in arrival..latest {
-      is_spot_covered(world, bow, boat.lane, column)
+      is_bow_covered(world, boat, bow, column)
         or every earlier in arrival..=column { not is_shown(world, boat, earlier) }
     })
-    and (latest == film.last + 1 or not is_spot_covered(world, bow, boat.lane, latest))
+    and (latest == film.last + 1 or not is_bow_covered(world, boat, bow, latest))
     and (if arrival < latest <= film.last {
       any column in arrival..=latest { is_shown(world, boat, column) }
     })
     // The lanes that are named are just those in the way.
     and @hidden_by.is_empty() == not @window.is_hidden()
     and every by: Lane {
-      @hidden_by.has(by)
-        == (@window.is_hidden() and is_in_the_way(world, bow, boat.lane, when_hidden, by))
+      @hidden_by.has(by) == is_bow_behind(world, boat, bow, when_hidden, by)
     }
 }
 
@@ -245,29 +301,22 @@ pub fn of_bow(world: Scene, film: Film, boat: Kayak, arrival: Int) -> Sight {
   claim if succeeds { result.is_true_of(world, film, boat, arrival) }
 
   // A bow is refused only if it fills no pixel.
-  claim boat.hull_slice(arrival) is some(tip)
-    and succeeds == any row in 0..world.camera.rows { fills_pixel(world, tip, row) }
+  claim boat.hull_slice(arrival) is some(slice)
+    and succeeds == any row in 0..world.camera.rows { fills_pixel(world, slice, row) }
 
   bow = boat.hull_slice(arrival) else panic("no hull is short enough to pass between two columns")
-  spot = Spot(world, boat.lane, bow)
-  if spot.rows.is_empty() { fail TooSmall { lane: boat.lane } }
+  spots = Spots(world, boat, bow)
+  rows = spots.arriving.rows
+  if rows.is_empty() { fail TooSmall { lane: boat.lane } }
   found = window(
     arrival,
     film,
-    column => spot.is_covered(world, column),
+    column => spots.is_covered(world, column),
     column => is_shown(world, boat, column),
   )
-  covered_column = min(arrival, found.latest - 1)
-  hidden_by = if found.is_hidden() { spot.blockers(world, covered_column) } else { [] }
+  hidden_by = spots.blockers(world, min(arrival, found.latest - 1))
 
-  // This restates one of `window`'s claims in terms of the rays.
-  prove found.is_hidden()
-    == (is_spot_covered(world, bow, boat.lane, arrival)
-      or is_spot_covered(world, bow, boat.lane, arrival - 1))
-
-  proof something_covers(world, bow, boat.lane, covered_column, spot.rows[0])
-
-  Sight { window: found, hidden_by, row: spot.rows[spot.rows.size / 2] }
+  Sight { window: found, hidden_by, row: rows[rows.size / 2] }
 }
 
 // What hides the spot of a boat that doesn't finish, from the column `since` to the picture's end.
@@ -294,9 +343,9 @@ pub fn final_cover(world: Scene, film: Film, boat: Kayak) -> Cover? {
   claim is_final_cover(world, film, boat, result)
 
   spot = Spot(world, boat.lane, boat.tip())
-  if spot.rows.is_empty() or not spot.is_covered(world, film.last) { return none }
+  if not spot.is_covered(world, film.last) { return none }
 
-  proof something_covers(world, boat.tip(), boat.lane, film.last, spot.rows[0])
+  proof something_covers(world, boat.tip(), boat.lane, film.last)
 
   Cover {
     since: cover_start(film.last, film, column => spot.is_covered(world, column)),
@@ -304,10 +353,8 @@ pub fn final_cover(world: Scene, film: Film, boat: Kayak) -> Cover? {
   }
 }
 
-// A spot that's covered has a lane to name, as long as the bow fills a row.
-proof fn something_covers(world: Scene, bow: Shape, lane: Lane, column: Int, row: Int) {
-  require 0 <= row < world.camera.rows and fills_pixel(world, bow, row)
-  claim if is_spot_covered(world, bow, lane, column) {
-    any by: Lane { is_in_the_way(world, bow, lane, column, by) }
-  }
+// There's a lane to name just when a spot is covered.
+proof fn something_covers(world: Scene, bow: Shape, lane: Lane, column: Int) {
+  claim is_spot_covered(world, bow, lane, column)
+    == any by: Lane { is_in_the_way(world, bow, lane, column, by) }
 }

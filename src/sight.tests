@@ -63,6 +63,16 @@ test "a bow that's smaller than a pixel is refused" {
   expect sight_of(heat, 1) fails TooSmall { lane: 20 }
 }
 
+// It's 9 cm over the line as it arrives.
+test "a tip that's smaller than a pixel hides nothing" {
+  round = Boat { ..steady(4, 5.01), hull: Hull { height: 0.4, nose: :round } }
+  heat =
+    race_of([steady(1, 99), round], Camera { column_ms: 20, distance: 2, height: 1, rows: 100 })
+  world = Scene(heat)
+  expect Spot(world, 4, world.kayaks[1].tip()).rows == []
+  expect sight_of(heat, 1).window == Window { earliest: 51, latest: 51 }
+}
+
 fn cover_of(heat: Race, index: Int, first: Int, last: Int) -> Cover? {
   world = Scene(heat)
   final_cover(world, Film { first, last }, world.kayaks[index])

@@ -263,7 +263,7 @@ pub proof fn a_settled_place_follows_only_what_was_seen(heat: Race) {
 
 spec fn is_seen_before(world: Scene, boat: Kayak, arrival: Int, deadline: Int) -> Bool {
   bow = boat.hull_slice(arrival) else return false
-  not sight.is_spot_covered(world, bow, boat.lane, arrival)
+  not sight.is_bow_covered(world, boat, bow, arrival)
     or any column in arrival..deadline { sight.is_shown(world, boat, column) }
 }
 

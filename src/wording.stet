@@ -167,8 +167,8 @@ spec fn is_covered_arriving(heat: Race, index: Int, arrival: Int) -> Bool {
   world = Scene(heat)
   boat = world.kayaks.get(index) else return false
   bow = boat.hull_slice(arrival) else return false
-  sight.is_spot_covered(world, bow, boat.lane, arrival)
-    or sight.is_spot_covered(world, bow, boat.lane, arrival - 1)
+  sight.is_bow_covered(world, boat, bow, arrival)
+    or sight.is_bow_covered(world, boat, bow, arrival - 1)
 }
 
 // Likewise, a boat that doesn't finish gets a ? exactly if its spot is covered as the picture ends.

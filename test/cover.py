@@ -2,10 +2,11 @@
 """Checks from the pixels alone what the answer says about each bow: whether it's hidden, for which
 times, and behind which lanes.
 
-It redraws the race with one bow held still, just as it was when it arrived, or right on the line if
-it never did. That bow becomes a level streak, and wherever the streak is broken, another boat is in
-front of its spot."""
+It redraws the race with one bow held still, right on the line, and for a finisher again just as it
+was when it arrived. That bow becomes a level streak, and wherever the streak is broken, another boat
+is in front of its spot."""
 from fractions import Fraction
+from functools import cached_property
 
 import races
 from reading import Page, column_time, draw, is_painted, past_line
@@ -95,69 +96,85 @@ class Spot:
     def showing(self, page, column):
         return {row for row, color in self.colors.items() if page.pixel(column, row) == color}
 
-    def check_covered(self, columns):
+    def is_clear_of_rivals(self, column):
+        return not self.colors or self.showing(self.field, column)
+
+    @cached_property
+    def moving_and_stowed(self):
+        others = [other for other in self.race["boats"] if other is not self.boat]
+        return [redraw(self.race, [boat] + others) for boat in [self.boat, {**self.boat, **STOWED}]]
+
+    def is_covered(self, column):
         """A held bow can't show its own paddle passing, so that's found by drawing the race with
         that paddle moving and with it stowed."""
-        gaps = [(column, row) for column in columns for row in self.showing(self.field, column)]
-        if gaps:
-            others = [other for other in self.race["boats"] if other is not self.boat]
-            moving = redraw(self.race, [self.boat] + others)
-            stowed = redraw(self.race, [{**self.boat, **STOWED}] + others)
-            assert all(moving.pixel(*gap) != stowed.pixel(*gap) for gap in gaps)
 
-    def check_behind(self, lanes, column):
-        """These lanes account for all that rivals cover, and none of them could be left out."""
+        def paddle_changes(row):
+            moving, stowed = self.moving_and_stowed
+            return moving.pixel(column, row) != stowed.pixel(column, row)
 
-        def pixels(page):
-            return [page.pixel(column, row) for row in self.colors]
+        return self.colors and all(map(paddle_changes, self.showing(self.field, column)))
 
-        assert set(lanes) <= set(self.rivals)
-        assert pixels(self.held_with(lanes)) == pixels(self.field)
-        for lane in lanes:
-            assert pixels(self.held_with(set(lanes) - {lane})) != pixels(self.field)
+
+def check_behind(spots, lanes, column):
+    """These lanes account for all that rivals cover, and none of them could be left out."""
+    covered = [spot for spot in spots if spot.is_covered(column)]
+
+    def pixels(pages):
+        return [page.pixel(column, row) for spot, page in zip(covered, pages) for row in spot.colors]
+
+    in_field = pixels([spot.field for spot in covered])
+    assert covered and set(lanes) <= set(covered[0].rivals)
+    assert pixels([spot.held_with(lanes) for spot in covered]) == in_field
+    for lane in lanes:
+        assert pixels([spot.held_with(set(lanes) - {lane}) for spot in covered]) != in_field
 
 
 def check_bow(race, answer, card):
     [boat] = [boat for boat in race["boats"] if boat["lane"] == card.lane]
     earliest, latest = card.window
     past = past_line(boat, card.column * column_time(race))
-    spot = Spot(race, card.lane, past, min(latest, answer.last))
-    assert spot.colors and (earliest - 1) * column_time(race) >= IN_PLACE
+    spots = bow, tip = [Spot(race, card.lane, at, min(latest, answer.last)) for at in [past, Fraction(0)]]
+    assert bow.colors and (earliest - 1) * column_time(race) >= IN_PLACE
 
-    # Just outside the times that are given, no rival covers the spot. For a bow in view, those are
-    # its own column and the one before.
+    # Just outside the times that are given, no rival covers either spot. For a bow in view, those
+    # are its own column and the one before.
     assert earliest <= card.column <= latest and card.is_hidden == (earliest < latest)
-    assert earliest == answer.first or spot.showing(spot.field, earliest - 1)
-    assert latest > answer.last or spot.showing(spot.field, latest)
+    for spot in spots:
+        assert earliest == answer.first or spot.is_clear_of_rivals(earliest - 1)
+        assert latest > answer.last or spot.is_clear_of_rivals(latest)
 
-    # The real picture has a whole pixel of the bow, unless the times go on past its column.
-    assert bool(spot.showing(answer, card.column)) == (latest == card.column)
+    # The real picture has a whole pixel of the bow, unless the times go on past its column. If they
+    # do, it has none, or else the tip is covered.
+    if latest == card.column:
+        assert bow.showing(answer, card.column)
+    else:
+        assert not bow.showing(answer, card.column) or tip.is_covered(card.column)
     if not card.is_hidden:
-        assert not spot.showing(answer, card.column - 1)
+        assert not bow.showing(answer, card.column - 1)
         return
 
     # The times don't end until the picture has shown that the boat got there.
     glimpse, sighting = first_sightings(race, boat, answer, card)
     assert glimpse <= latest
 
-    # Within those times, each pixel is covered, except while the boat has arrived and is yet to be
-    # seen.
-    spot.check_covered([*range(earliest, card.column), *range(sighting, latest)])
-    spot.check_behind(card.behind, min(card.column, latest - 1))
+    # Within those times, a spot is covered, except while the boat has arrived and is yet to be seen.
+    for column in [*range(earliest, card.column), *range(sighting, latest)]:
+        assert bow.is_covered(column) or tip.is_covered(column)
+    check_behind(spots, card.behind, min(card.column, latest - 1))
 
 
 def check_dnf(race, answer, card):
     spot = Spot(race, card.lane, Fraction(0), answer.last)
     if not card.is_hidden:
-        assert not spot.colors or spot.showing(spot.field, answer.last)
+        assert spot.is_clear_of_rivals(answer.last)
         return
 
     # The cover starts when it's said to, and is unbroken from there to the end.
     earliest, _ = card.window
     assert spot.colors and (earliest - 1) * column_time(race) >= IN_PLACE
     assert earliest == answer.first or spot.showing(spot.field, earliest - 1)
-    spot.check_covered(range(earliest, answer.last + 1))
-    spot.check_behind(card.behind, answer.last)
+    assert all(spot.is_covered(column) for column in range(earliest, answer.last + 1))
+    check_behind([spot], card.behind, answer.last)
 
 
 def check(race, only_hidden=False):

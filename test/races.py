@@ -46,6 +46,22 @@ WRITTEN = [
         [boat(1, 2, BACKS_UP, hull=TALL), boat(2, 4, STEADY), boat(3, 7.8, STEADY)],
         height=0.5,
     ),
+    race(
+        "Uncovered just as it arrives",
+        [boat(1, 2, BACKS_UP, hull=TALL), boat(2, 6.525, STEADY)],
+        height=0.5,
+    ),
+    race(
+        "Only the tip is covered",
+        [
+            boat(1, 3.5, STEADY, hull={"height": 0.26}),
+            boat(2, 5.001, STEADY, hull={"height": 0.3, "nose": "round"}),
+            boat(3, 5, STEADY, hull=TALL),
+        ],
+        height=1,
+        column_ms=10,
+        rows=800,
+    ),
     race("Hidden, and then backs out", [boat(1, 2, STEADY), boat(2, 3, BACKS_UP)], height=1),
     race(
         "Over and back out of sight",
