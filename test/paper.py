@@ -10,7 +10,8 @@ import xml.etree.ElementTree as xml
 import zlib
 from pathlib import Path
 
-from reading import SVG, run
+from races import STEADY, boat, race
+from reading import SVG, draw, run
 
 CHROMIUM = shutil.which("chromium")
 if not CHROMIUM:
@@ -38,8 +39,13 @@ def first_line(sheet, command):
     return map(float, re.search(rf"\n([-\d. ]+) {command}\n", sheet)[1].split())
 
 
-def check(path):
-    print(path, flush=True)
+def check(path, paper=None):
+    """Chromium's command line can't choose the paper, so for any but its default a copy asks for it."""
+    print(path, paper or "", flush=True)
+    if paper:
+        svg, path = Path(path).read_text(), "copy.svg"
+        Path(path).write_text(svg.replace("<style>", f"<style>@page {{ size: {paper} }} "))
+
     page = xml.parse(path).getroot()
     width, height = int(page.get("width")), int(page.get("height"))
     [sheet] = printed_sheets(path)
@@ -53,9 +59,26 @@ def check(path):
     assert left - 1 <= x and x + across * width <= left + room_across + 1
     assert top - 1 <= y and y + down * height <= top + room_down + 1
 
-    # The photo is there, and so is each close-up of it.
+    # The photo is there, and so is each close-up of it, and every piece of text.
+    assert sheet.count("\nBT\n") >= sum(any(text.itertext()) for text in page.iter(f"{SVG}text"))
     assert sheet.count(" Do\n") == 1 + len(page.findall(f".//{SVG}use"))
 
 
 run("set", 7, "--zoom", 4, "--out", "course")
-check("course/handout/8.svg")
+for number in range(1, 9):
+    check(f"course/handout/{number}.svg")
+    check(f"course/key/{number}.svg")
+
+# The smallest pages, the tallest, those that a title widens, and the widest.
+FULL_COURSE = [boat(lane, (7000 - 25 * lane) / 1000, STEADY) for lane in range(1, 21)]
+for heat, zoom in [
+    (race("Small", [boat(1, 0.04, STEADY)], seconds=0.05, rows=100), []),
+    (race("Tall", FULL_COURSE, distance=100, height=40, rows=2000), ["--zoom", 8]),
+    (race("W" * 60, [boat(1, 5, STEADY)]), ["--zoom", 2]),
+    (race("Wide", [boat(1, 1, [(0, 1.75)])], column_ms=0.1, seconds=4, rows=100), ["--zoom", 4]),
+]:
+    draw(heat)
+    run("draw", "race.json", *zoom, "--out", "heat")
+    for paper in [None, "A4"]:
+        check("heat/practice.svg", paper)
+        check("heat/answer.svg", paper)
