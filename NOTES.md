@@ -20,6 +20,7 @@
 13. A close-up shows the photo's own pixels, and gives each column the same time as the photo does.
 14. `--zoom` changes only the practice page, and not its photo.
 15. Within README.md's limits, no place is called settled that a bow arriving with its tip covered could change.
+16. A printed page loses nothing.
 
 ## Other rules
 - Column 0 is taken at time 0. A bow exactly on the line has arrived, and a time is its column's, so times are rounded up.

@@ -22,6 +22,10 @@ const label_pitch = 26
 const min_width = 1100
 const heading_size = 22
 
+// In print, a page takes the paper's size, and its viewBox scales it to fit. Chromium rounds that
+// size up to a whole pixel and then cuts off the extra, so one is left spare.
+const fit_to_paper = `@media print { :root { width: calc(100% - 1px); height: calc(100% - 1px) } }`
+
 // Other people's words go in only through here, which escapes them.
 pub fn escaped(words: Str) -> Text {
   html: Html = "{words}"
@@ -174,7 +178,7 @@ pub fn Sheet.page(self, kind: Str, advice: Str, marks: Str, body_width: Int, hei
   width = max(body_width, 2 * margin + room_for("{kind}: {@title}", heading_size))
   """
     <svg xmlns='http://www.w3.org/2000/svg' width='{width}' height='{height}' viewBox='0 0 {width} {height}' font-family='Helvetica, Arial, sans-serif' font-size='14' fill='{ink}'>
-    <style>.hairline path:hover \{ fill-opacity: 0.55; cursor: crosshair }</style>
+    <style>.hairline path:hover \{ fill-opacity: 0.55; cursor: crosshair } {fit_to_paper}</style>
     <rect width='{width}' height='{height}' fill='#f7f5ef'/>
     <text x='{margin}' y='38' font-size='{heading_size}'><tspan font-weight='bold'>{kind}:</tspan> {escaped(@title)}</text>
     <text x='{margin}' y='62' fill='{faint_ink}'>Time runs to the right, {@camera.column_ms.text().without_trailing_zeros()} ms to a column. {advice}</text>
