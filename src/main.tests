@@ -601,3 +601,51 @@ test "two races with one practice page give the same calls the same score" with 
     expect run_command("mark key ann.txt bob.txt") == CommandResult { stdout: marks }
   })
 }
+
+// A box around its blade reaches the line at 0.897 s, and the blade's edge at 0.929 s.
+const resting_paddle = `
+  {"boats":[{"lane":1,"start":2,"speeds":[{"at":0,"speed":2}],"hull":{"length":1.5,"height":0.15},
+   "phase":0.21,"rhythm":[{"at":0,"strokes_per_minute":0}]}]}
+  `
+
+test "a paddle is timed from when the photo shows it" with scenarios {
+  with_tool(() => {
+    write_file("race.json", resting_paddle)
+    expect run_command("draw race.json --out heat") == CommandResult {
+      stdout: "Photo finish\n1st    lane 1    1.000 s\n       Its paddle reached the line at 0.930 s, which doesn't count.\n",
+    }
+  })
+}
+
+const near_miss = `
+  {"title":"Playboat dash","camera":{"column_ms":2.0,"seconds":8.0,"distance":40.0,"height":9.0,"rows":800},"lane_width":3.0,"boats":[
+  {"lane":2,"name":"Pia","start":4.616,
+   "speeds":[{"at":0.0,"speed":1.974},{"at":2.178,"speed":2.265},{"at":3.073,"speed":2.038}],
+   "hull":{"length":1.9,"beam":0.66,"height":0.3,"nose":"round","paddlers":1},
+   "rhythm":[{"at":0.0,"strokes_per_minute":85},{"at":2.178,"strokes_per_minute":87}],
+   "phase":0.649},
+  {"lane":6,"name":"Cleo","start":4.474,
+   "speeds":[{"at":0.0,"speed":2.104},{"at":2.176,"speed":2.009},{"at":3.277,"speed":1.506}],
+   "hull":{"length":1.9,"beam":0.66,"height":0.3,"nose":"round","paddlers":1},
+   "rhythm":[{"at":0.0,"strokes_per_minute":97},{"at":2.176,"strokes_per_minute":87},{"at":3.277,"strokes_per_minute":0}],
+   "phase":0.632}]}
+  `
+
+test "a paddle that doesn't show before its bow gets no remark, and no blame" with scenarios {
+  with_tool(() => {
+    write_file("key/1.json", near_miss)
+    expect run_command("draw key/1.json --out heat") == CommandResult {
+      stdout: "Playboat dash\n1st    lane 6    2.176 s  Cleo\n2nd    lane 2    2.178 s  Pia\n",
+    }
+
+    write_file("ann.txt", "exercise 1\nlane 2: 1st\nlane 6: 2nd\n")
+    marks = """
+      ann.txt: 0 of 2
+        exercise 1, lane 2: 1st should be 2nd (order)
+        exercise 1, lane 6: 2nd should be 1st (order)
+      Mistakes: 0 blank, 0 guess, 0 doubt, 0 paddle, 0 tie, 2 order
+
+      """
+    expect run_command("mark key ann.txt") == CommandResult { stdout: marks }
+  })
+}
