@@ -119,6 +119,16 @@ pub fn is_shown(world: Scene, boat: Kayak, column: Int) -> Bool {
   }
 }
 
+// Whether a whole pixel of this column is of a paddle in this lane, and not of its reflection.
+pub spec fn is_paddle_shown(world: Scene, lane: Lane, column: Int) -> Bool {
+  opaque
+  any row in 0..world.camera.rows {
+    every ray in world.rays(row) {
+      world.view(column).cast(ray) is some(seen) and seen.lane == lane and seen.part.is_paddle()
+    }
+  }
+}
+
 // The rows that a slice of a bow fills completely, if nothing is in the way.
 type Spot { lane: Lane, bow: Shape, rows: List<Int> }
 

@@ -1,6 +1,6 @@
 import random
 import ./race { Boat, Camera, Hull, Race }
-import ./samples { low_camera, race_of, steady }
+import ./samples { low_camera, pixels_of, race_of, steady }
 import ./strip
 import ./track { Track }
 
@@ -132,11 +132,6 @@ test "a bow that's called clear makes a difference to the picture" (
   expect any row in 0..200 {
     Int(on_time.pixel(0, row) & 0xff) > Int(late.pixel(0, row) & 0xff) + 40
   }
-}
-
-fn pixels_of(heat: Race, column: Int) -> List<u32> {
-  photo = strip.develop(Scene(heat), Film { first: column, last: column })
-  List.filled_by(photo.rows, row => photo.pixel(0, row))
 }
 
 // Lane 1 is on the line in column 100, with its deck at every height in turn. Lane 2 is then a

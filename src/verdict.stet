@@ -176,6 +176,16 @@ pub fn judge(heat: Race) -> Verdict {
     }
   }
 
+  // A paddle is only timed in a column that shows it, before its bow's.
+  claim if succeeds {
+    every i in 0..heat.boats.size {
+      if result.finishes[i] is some(finish) and finish.early_paddle is some(column) {
+        result.film.first <= column < finish.standing.column
+          and sight.is_paddle_shown(Scene(heat), finish.lane, column)
+      }
+    }
+  }
+
   // The DNFs are just the boats with no finish, by lane, each with the cover that the rays find.
   claim if succeeds {
     every i in 0..heat.boats.size {

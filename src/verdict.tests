@@ -1,6 +1,6 @@
 import random
-import ./race { Boat, Camera, Hull, Rhythm, SpeedPoint }
-import ./samples { low_camera, race_of, steady }
+import ./race { Boat, Camera, Hull, Rhythm, RhythmPoint, SpeedPoint }
+import ./samples { low_camera, pixels_of, race_of, steady }
 
 fn summary(heat: Race) -> Text {
   verdict = judge(heat)
@@ -124,6 +124,47 @@ test "a paddle that's first over the line wins nothing" {
   expect summary(heat) == "1:4 2:1"
   expect judge(heat).in_order().map(finish => finish.early_paddle is some(column) and column < 1000)
     == [false, true]
+}
+
+// Whether a whole pixel of this column is of the second boat, going by the developed pixels alone.
+// It is if it goes when the boat does, and stays when the rival goes and the water ripples. At 2
+// m/s and a pair of strokes a second or none, a boat that starts 2 m back does just the same a
+// second on.
+fn fills_a_pixel(rival: Boat, boat: Boat, camera: Camera, column: Int) -> Bool {
+  photo = pixels_of(race_of([rival, boat], camera), column)
+  without = pixels_of(race_of([rival, Boat { ..boat, start: 999 }], camera), column)
+  var rows = List.filled_by(camera.rows, row => row).filter(row => photo[row] != without[row])
+  for seconds in 0..40 {
+    if rows.is_empty() { return false }
+
+    late = Boat { ..boat, start: boat.start + race.StartDistance.units(2000 * seconds + 2000) }
+    alone = race_of([Boat { ..rival, start: 999 }, late], camera)
+    again = pixels_of(alone, column + (seconds + 1) * 10_000 / camera.column_ms.units)
+    rows.retain(row => again[row] == photo[row])
+  }
+
+  not rows.is_empty()
+}
+
+// Nothing but its paddle can be ahead of this bow. Lane 1's paddler is often in front of it, and
+// the camera is too high to see the sky, which doesn't ripple.
+test "a paddle's time is the first column before its bow's with a whole pixel of it" {
+  var rng = random.new(each(0..200))
+  rival = steady(1, race.StartDistance.units(rng.between(100, 1500)), speed: 2)
+  boat = Boat {
+    ..steady(2, race.StartDistance.units(rng.between(2400, 3400)), speed: 2),
+    hull: Hull { length: race.HullLength.units(rng.between(1600, 2200)) },
+    rhythm: [RhythmPoint { at: 0, strokes_per_minute: if rng.chance(0.3) { 0 } else { 120 } }],
+    phase: race.Phase.units(rng.below(1000)),
+  }
+
+  height = race.CameraHeight(rng.between(3, 12))
+  camera = Camera { column_ms: 10, seconds: 2, height, rows: rng.between(100, 300) }
+  answer = judge(race_of([rival, boat], camera))
+  finish = answer.finishes[1] else panic("it finishes")
+  before = List.filled_by(finish.standing.column, column => column)[answer.film.first..]
+  expect finish.early_paddle
+    == before.first_where(column => fills_a_pixel(rival, boat, camera, column))
 }
 
 test "no rhythm changes a place" (rhythm: Rhythm, phase: race.Phase) {
