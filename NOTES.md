@@ -21,6 +21,7 @@
 14. `--zoom` changes only the practice page, and not its photo.
 15. Within README.md's limits, no place is called settled that a bow arriving with its tip covered could change.
 16. A printed page loses nothing.
+17. Every paddle that the answer times can be seen in the photo in that column.
 
 ## Other rules
 - Column 0 is taken at time 0. A bow exactly on the line has arrived, and a time is its column's, so times are rounded up.
@@ -32,7 +33,7 @@
 - A hidden bow could have arrived at any time until its spot is clear and the picture has shown a whole pixel of its hull or crew. A paddle or a reflection doesn't count. If that never happens, every later place gets a `?`.
 - A paddler or a paddle can hide a bow as a hull can, and so can the boat's own paddle. A hidden bow still gets its true place, with a `?`.
 - "Hidden behind" names only a finisher's cover on arrival: the nearest lanes in the way in its column, or in the column before if it's clear by then. Lanes that cover its tip are named too. Others may cover its spot during the rest of the times that are given, which never start before the picture does.
-- A paddle's time is its first in the picture. One that's already on the line as the picture starts is given no time.
+- A paddle that shows in the photo's first column is given no time, but counts from that column for the `paddle` reason.
 - A boat that doesn't reach the line by the camera's last column is listed as DNF. That column is the last one within the camera's seconds.
 - A DNF's spot is covered or clear by the same rule as a bow's, so its own paddle can hide it. That's judged in the picture's last column, which may be earlier than the camera's.
 - A `DNF?` is listed among the DNFs, by lane. Its remark names the nearest lanes in the way in that last column, and the first column of that unbroken cover, within the picture.

@@ -94,15 +94,7 @@ pub proof fn close_rivals_share_columns(film: Film, sightings: [Int], one: Int, 
 fn rows(world: Scene, boat: Kayak) -> (Int, Int) {
   claim result.1 >= 38 and 0 <= result.0 and result.0 + result.1 <= world.camera.rows
 
-  box = boat.hull_envelope()
-  corners = [box.low.y, box.high.y]
-    .flat_map(
-      y => [box.low.z, box.high.z].map(
-        z => world.row_of(y, z).to_int_clamped(0, world.camera.rows - 1)
-      )
-    )
-    .sorted()
-  [high, _, _, low] = corners else panic("a box has four corners on the line")
+  (high, low) = world.rows_of(boat.hull_envelope())
   wanted = max(min_rows, low - high + 1 + 2 * spare_rows)
   fit((high + low + 1 - wanted) / 2, wanted, 0, world.camera.rows)
 }

@@ -11,7 +11,7 @@ pub data Finish {
   name: Label,
   standing: Standing,
   sight: Sight,
-  early_paddle: Int?,  // the column in which a paddle reached the line, if that was before the bow
+  early_paddle: Int?,  // the first column that shows its paddle, if that's before the bow's
 }
 
 // Whether another boat's hidden bow leaves it open which of the two came first.
@@ -99,14 +99,6 @@ pub fn Verdict.is_settled(self, finish: Finish) -> Bool {
   not finish.sight.window.is_hidden()
     and not @finishes.any(entry => entry is some(other) and other.casts_doubt_on(finish))
     and not @dnfs.any(dnf => dnf.casts_doubt_on(finish))
-}
-
-fn early_paddle(boat: Kayak, film: Film, arrival: Int) -> Int? {
-  for column in film.first..arrival {
-    if boat.parts_on_line(column).any(part => part.is_paddle()) { return column }
-  }
-
-  none
 }
 
 pub spec fn Dnf.is_true_of(self, heat: Race, photo: Film, index: Int) -> Bool {
@@ -240,7 +232,7 @@ pub fn judge(heat: Race) -> Verdict {
       name: heat.boats[i].name,
       standing,
       sight: sight.of_bow(world, frame, world.kayaks[i], standing.column),
-      early_paddle: early_paddle(world.kayaks[i], frame, standing.column),
+      early_paddle: sight.early_paddle(world, frame, world.kayaks[i], standing.column),
     })
   }
 
