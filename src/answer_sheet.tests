@@ -131,3 +131,17 @@ test "every title and name ends within its page, and before the next card" (
   next_left = number_after(second, "translate(")
   expect next_left == number_after(first, "translate(") or left < right <= F64(next_left)
 }
+
+// Lane 2's bow shows only in rows 499 to 502, just above lane 1's deck.
+test "a card holds, and a tag points to, the part of a bow that shows" {
+  boats: List<Boat> = [steady(1, 9, speed: 4.5), steady(2, 10.08, speed: 4.5)]
+  heat = race_of(boats, Camera { height: 1 })
+  expect wording.report(heat, verdict.judge(heat))
+    == "Photo finish\n1st    lane 1    2.000 s\n2nd    lane 2    2.240 s\n"
+
+  // The photo starts with column 1890, at 136 across and 100 down the page.
+  (_, answer) = pages_of(heat)
+  top = number_after(answer, "viewBox='318 ")
+  expect top <= 499 and 502 < top + 38
+  expect 499 <= number_after(answer, "L485 ") - 100 <= 502
+}
