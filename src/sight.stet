@@ -74,6 +74,13 @@ spec fn lane_in_front(view: View, ray: Ray, bow: Shape, lane: Lane) -> Lane? {
   if seen.hit.depth < hit.depth { seen.lane } else { none }
 }
 
+// Whether the bow fills this pixel, with nothing in front of any part of it.
+spec fn shows_in_row(world: Scene, bow: Shape, lane: Lane, column: Int, row: Int) -> Bool {
+  opaque
+  fills_pixel(world, bow, row)
+    and every ray in world.rays(row) { lane_in_front(world.view(column), ray, bow, lane) is none }
+}
+
 // Whether the bow fills a pixel, and in this column something is in front of a part of each one.
 pub spec fn is_spot_covered(world: Scene, bow: Shape, lane: Lane, column: Int) -> Bool {
   opaque
@@ -336,6 +343,12 @@ pub fn TooSmall.message(self) -> Text {
 pub fn of_bow(world: Scene, film: Film, boat: Kayak, arrival: Int) -> Sight {
   claim if succeeds { result.window.has(arrival) }
   claim if succeeds { result.is_true_of(world, film, boat, arrival) }
+
+  // The row that's given for a bow in view shows it.
+  claim if succeeds and not result.window.is_hidden() {
+    boat.hull_slice(arrival) is some(slice)
+      and shows_in_row(world, slice, boat.lane, arrival, result.row)
+  }
 
   // A bow is refused only if it fills no pixel.
   claim boat.hull_slice(arrival) is some(slice)

@@ -151,6 +151,12 @@ def check_bow(race, answer, card):
         assert not bow.showing(answer, card.column) or tip.is_covered(card.column)
     if not card.is_hidden:
         assert not bow.showing(answer, card.column - 1)
+
+        # Its card is centered on a pixel that shows it, and its tag points to the line beside one.
+        _, top, _, height = card.close_up
+        tag = answer.tag(card.lane)
+        assert {top + height // 2, tag.row} <= bow.showing(answer, card.column)
+        assert tag.column == card.column - 1
         return
 
     # The times don't end until the picture has shown that the boat got there.

@@ -98,6 +98,25 @@ class Page:
         groups = self.root.iterfind(f"{SVG}g[@transform]")
         return [Card(self, group) for group in groups if group.find(f"{SVG}image") is None]
 
+    def tag(self, lane):
+        """A lane's tag is level with its label, and comes after the line that leads to its bow."""
+        parts = list(self.root)
+        [y] = [text.get("y") for text in self.root.iterfind(f"{SVG}text") if text.text == str(lane)]
+        [tag] = [
+            Tag(self, leader)
+            for leader, box, text in zip(parts, parts[1:], parts[2:])
+            if leader.get("stroke") == "#fff" and box.get("rx") and text.get("y") == y
+        ]
+        return tag
+
+
+class Tag:
+    """It points to the top left corner of the photo's pixel in `column` and `row`."""
+
+    def __init__(self, page, leader):
+        _, _, x, y = map(int, re.findall(r"\d+", leader.get("d")))
+        self.column, self.row = page.first + x - page.left, y - page.top
+
 
 class Card:
     """What the answer says of one boat. `window` is when it could have arrived, and a hidden bow
