@@ -21,7 +21,7 @@
 14. `--zoom` changes only the practice page, and not its photo.
 15. Within README.md's limits, no place is called settled that a bow arriving with its tip covered could change.
 16. A printed page loses nothing.
-17. Every paddle that the answer times can be seen in the photo in that column.
+17. Every paddle that the answer times, and every bow that it takes as in view, can be seen in the photo in that column. The answer's own marks let a trainee see that bow.
 
 ## Other rules
 - Column 0 is taken at time 0. A bow exactly on the line has arrived, and a time is its column's, so times are rounded up.
@@ -31,6 +31,7 @@
 - A hidden bow is always unsettled, even with no rival near it. Its doubt lasts while its spot is covered, even once its paddler has been seen.
 - A bow in view is unsettled if a hidden one could have arrived in its column.
 - A hidden bow could have arrived at any time until its spot is clear and the picture has shown a whole pixel of its hull or crew. A paddle or a reflection doesn't count. If that never happens, every later place gets a `?`.
+- A hidden bow's tag and card go by the middle of the whole bow, so they may show only what hides it.
 - A paddler or a paddle can hide a bow as a hull can, and so can the boat's own paddle. A hidden bow still gets its true place, with a `?`.
 - "Hidden behind" names only a finisher's cover on arrival: the nearest lanes in the way in its column, or in the column before if it's clear by then. Lanes that cover its tip are named too. Others may cover its spot during the rest of the times that are given, which never start before the picture does.
 - A paddle that shows in the photo's first column is given no time, but counts from that column for the `paddle` reason.

@@ -205,6 +205,22 @@ fn Spot.is_covered(self, world: Scene, column: Int) -> Bool {
     and @rows.all(row => world.rays(row).any(ray => @blocker(view, ray) is not none))
 }
 
+// Returns the middle row of the spot, or of just those that are clear in the column `shown_in`.
+fn Spot.middle(self, world: Scene, shown_in: Int?) -> Int {
+  claim if @is_in(world) {
+    0 <= result < world.camera.rows and fills_pixel(world, @bow, result)
+  }
+
+  claim if @is_in(world) and shown_in is some(column) {
+    shows_in_row(world, @bow, @lane, column, result)
+  }
+
+  column = shown_in else return @rows[@rows.size / 2]
+  view = world.view(column)
+  clear = @rows.filter(row => world.rays(row).all(ray => @blocker(view, ray) is none))
+  clear[clear.size / 2]
+}
+
 // Returns the lanes that cover the spot, so none if it's clear.
 fn Spot.blockers(self, world: Scene, column: Int) -> List<Lane> {
   claim if @is_in(world) {
@@ -299,7 +315,7 @@ fn Spots.blockers(self, world: Scene, column: Int) -> List<Lane> {
 pub data Sight {
   window: Window,
   hidden_by: List<Lane>,  // which may be the boat's own lane, if its paddle is in the way
-  row: Int,               // the middle of the bow
+  row: Int,               // the middle of what shows of a bow in view, or of all of a hidden one
 }
 
 // All that a Sight says of the picture, for a boat that arrives in this column.
@@ -356,17 +372,30 @@ pub fn of_bow(world: Scene, film: Film, boat: Kayak, arrival: Int) -> Sight {
 
   bow = boat.hull_slice(arrival) else panic("no hull is short enough to pass between two columns")
   spots = Spots(world, boat, bow)
-  rows = spots.arriving.rows
-  if rows.is_empty() { fail TooSmall { lane: boat.lane } }
+  if spots.arriving.rows.is_empty() { fail TooSmall { lane: boat.lane } }
   found = window(
     arrival,
     film,
     column => spots.is_covered(world, column),
     column => is_shown(world, boat, column),
   )
-  hidden_by = spots.blockers(world, min(arrival, found.latest - 1))
 
-  Sight { window: found, hidden_by, row: rows[rows.size / 2] }
+  // These restate `window`'s claims in terms of the rays.
+  prove found.is_hidden()
+    == (is_bow_covered(world, boat, bow, arrival) or is_bow_covered(world, boat, bow, arrival - 1))
+  prove (found.latest > arrival) == is_bow_covered(world, boat, bow, arrival)
+  prove every column in found.earliest..arrival { is_bow_covered(world, boat, bow, column) }
+  prove found.earliest == film.first or not is_bow_covered(world, boat, bow, found.earliest - 1)
+  prove found.latest == film.last + 1 or not is_bow_covered(world, boat, bow, found.latest)
+  prove every column in arrival..found.latest {
+    is_bow_covered(world, boat, bow, column)
+      or every earlier in arrival..=column { not is_shown(world, boat, earlier) }
+  }
+
+  hidden_by = spots.blockers(world, min(arrival, found.latest - 1))
+  row = spots.arriving.middle(world, if found.is_hidden() { none } else { arrival })
+
+  Sight { window: found, hidden_by, row }
 }
 
 // What hides the spot of a boat that doesn't finish, from the column `since` to the picture's end.
