@@ -649,3 +649,68 @@ test "a paddle that doesn't show before its bow gets no remark, and no blame" wi
     expect run_command("mark key ann.txt") == CommandResult { stdout: marks }
   })
 }
+
+// Exercise 1 of `set 109 --boats 9`. Each HULL is a sea kayak's.
+const nine_boats = `
+  {"title":"Exercise 1","camera":{"column_ms":2.0,"seconds":8.0,"distance":40.0,"height":6.0,"rows":800},"lane_width":3.0,"boats":[
+  {"lane":1,"name":"Ines","start":6.262,"phase":0.605,HULL,
+   "speeds":[{"at":0.0,"speed":3.03},{"at":1.992,"speed":3.258},{"at":2.943,"speed":1.987}],
+   "rhythm":[{"at":0.0,"strokes_per_minute":88},{"at":1.992,"strokes_per_minute":67},{"at":2.943,"strokes_per_minute":0}]},
+  {"lane":2,"name":"Jun","start":9.346,"phase":0.623,HULL,
+   "speeds":[{"at":0.0,"speed":3.108},{"at":3.158,"speed":2.811},{"at":4.159,"speed":2.923}],
+   "rhythm":[{"at":0.0,"strokes_per_minute":75},{"at":3.158,"strokes_per_minute":68}]},
+  {"lane":3,"name":"Noor","start":8.963,"phase":0.312,HULL,
+   "speeds":[{"at":0.0,"speed":2.931},{"at":3.16,"speed":2.742},{"at":4.226,"speed":2.632}],
+   "rhythm":[{"at":0.0,"strokes_per_minute":88},{"at":3.16,"strokes_per_minute":81}]},
+  {"lane":4,"name":"Dev","start":5.797,"phase":0.537,HULL,
+   "speeds":[{"at":0.0,"speed":2.754},{"at":1.988,"speed":3.078},{"at":2.958,"speed":3.078}],
+   "rhythm":[{"at":0.0,"strokes_per_minute":69},{"at":1.988,"strokes_per_minute":90}]},
+  {"lane":5,"name":"Kofi","start":8.518,"phase":0.662,HULL,
+   "speeds":[{"at":0.0,"speed":2.97},{"at":2.938,"speed":2.829},{"at":3.947,"speed":1.952}],
+   "rhythm":[{"at":0.0,"strokes_per_minute":88},{"at":2.938,"strokes_per_minute":70},{"at":3.947,"strokes_per_minute":0}]},
+  {"lane":6,"name":"Bo","start":9.182,"phase":0.923,HULL,
+   "speeds":[{"at":0.0,"speed":2.94},{"at":3.038,"speed":3.105},{"at":4.061,"speed":2.98}],
+   "rhythm":[{"at":0.0,"strokes_per_minute":92},{"at":3.038,"strokes_per_minute":67}]},
+  {"lane":7,"name":"Ada","start":5.982,"phase":0.159,HULL,
+   "speeds":[{"at":0.0,"speed":2.865},{"at":2.0,"speed":3.117},{"at":3.155,"speed":2.929}],
+   "rhythm":[{"at":0.0,"strokes_per_minute":65},{"at":2.0,"strokes_per_minute":81}]},
+  {"lane":8,"name":"Pia","start":6.548,"phase":0.158,HULL,
+   "speeds":[{"at":0.0,"speed":3.21},{"at":2.098,"speed":3.033},{"at":3.032,"speed":2.972}],
+   "rhythm":[{"at":0.0,"strokes_per_minute":91},{"at":2.098,"strokes_per_minute":92}]},
+  {"lane":9,"name":"Oskar","start":8.305,"phase":0.92,HULL,
+   "speeds":[{"at":0.0,"speed":2.823},{"at":2.936,"speed":2.835},{"at":3.801,"speed":2.154}],
+   "rhythm":[{"at":0.0,"strokes_per_minute":88},{"at":2.936,"strokes_per_minute":68},{"at":3.801,"strokes_per_minute":0}]}]}
+  `
+
+test "a tag is kept off the raked bow in the next lane" with scenarios {
+  hull = `"hull":{"length":5.0,"beam":0.56,"height":0.28,"nose":"raked","paddlers":1}`
+  with_tool(() => {
+    write_file("race.json", nine_boats.replace("HULL", hull))
+    order = """
+      Exercise 1
+      1st    lane 4    1.988 s  Dev
+      2nd    lane 1    1.992 s  Ines
+      3rd    lane 7    2.000 s  Ada
+      4th    lane 8    2.098 s  Pia
+      5th?   lane 9    2.936 s  Oskar
+             The bow is hidden behind lane 8, and could have arrived from 2.894 s to 3.034 s.
+             The picture alone cannot settle this place.
+      6th?   lane 5    2.938 s  Kofi
+             The bow is in view, but can't be put before or after what's hidden in lane 9.
+             The picture alone cannot settle this place.
+      7th    lane 6    3.038 s  Bo
+      8th    lane 2    3.158 s  Jun
+      9th    lane 3    3.160 s  Noor
+
+      """
+    expect run_command("draw race.json --out heat") == CommandResult { stdout: order }
+
+    // Lane 7's tip meets its line at 252 across the page, and 361 down.
+    page = read_file("heat/answer.svg") else panic("it was saved")
+    tag = page.lines().first_where(line => line.contains("rx='4' fill='#ffb3a6'"))
+      else panic("lane 8 has a tag")
+    [left, top, width, height, ..] =
+      tag.split('\'').filter_map(word => word.to_int()) else panic("a tag is a box")
+    expect not (left <= 252 <= left + width and top <= 361 <= top + height)
+  })
+}
