@@ -1,5 +1,6 @@
+import random
 import ./practice_sheet
-import ./race { Boat, Camera, Race }
+import ./race { Boat, Camera, Hull, Race }
 import ./samples { race_of, steady }
 import ./scene { Scene }
 import ./strip
@@ -144,4 +145,61 @@ test "a card holds, and a tag points to, the part of a bow that shows" {
   top = number_after(answer, "viewBox='318 ")
   expect top <= 499 and 502 < top + 38
   expect 499 <= number_after(answer, "L485 ") - 100 <= 502
+}
+
+data Area { left: F64, top: F64, right: F64, bottom: F64 }
+
+fn Area.overlaps(self, other: Area) -> Bool {
+  @left < other.right and other.left < @right and @top < other.bottom and other.top < @bottom
+}
+
+// Each includes its outline.
+fn tags_on(svg: Str) -> List<Area> {
+  svg.lines().filter(line => line.contains("rx='4'")).map(line => {
+    [x, y, width, height, ..] =
+      line.split('\'').filter_map(word => word.to_float()) else panic("a tag is a box")
+    Area { left: x - 0.5, top: y - 0.5, right: x + width + 0.5, bottom: y + height + 0.5 }
+  })
+}
+
+// A bow's line and its first ten columns, from the top of its slice down to the water.
+fn meeting_of(world: Scene, answer: Verdict, index: Int) -> Area? {
+  column = (try answer.finishes[index]).standing.column
+  boat = world.kayaks[index]
+  slice = (try boat.hull_slice(column)).bounds()
+  x = F64(136 + column - answer.film.first)
+  Area {
+    left: x - 1.0,
+    top: 100.0 + world.row_of(boat.lane_center, slice.high.z),
+    right: x + 10.0,
+    bottom: 100.0 + world.row_of(boat.lane_center, max(slice.low.z, 0.0)),
+  }
+}
+
+// From a low camera, the bows share their rows. Some arrive as the photo starts, or as it ends.
+test "every finisher has a tag on the page, which covers no bow and no other tag" {
+  var rng = random.new(each(0..60))
+  last_column = rng.between(20, 1000)
+  boats = List.filled_by(rng.between(2, 20), index => Boat {
+    ..steady(Lane(index + 1), race.StartDistance.units(rng.between(1, 10 * last_column))),
+    hull: Hull { nose: rng.choice(race.Nose.all) else panic("there's a choice") },
+  })
+
+  heat = race_of(boats, Camera {
+    column_ms: 2,
+    seconds: race.Seconds.units(2 * last_column),
+    distance: 100,
+    height: race.CameraHeight.units(rng.between(500, if rng.chance(0.5) { 2000 } else { 9000 })),
+    rows: rng.between(200, 400),
+  })
+
+  (world, answer, svg) = (Scene(heat), verdict.judge(heat), pages_of(heat).1)
+  bows = List.filled_by(boats.size, index => meeting_of(world, answer, index) else panic("it's in"))
+  tags = tags_on(svg)
+  expect tags.size == boats.size
+  for index, tag in tags {
+    expect 135.0 <= tag.left and tag.right <= F64(number_after(svg, " width='"))
+    expect not bows.any(bow => bow.overlaps(tag))
+    expect not tags[..index].any(other => other.overlaps(tag))
+  }
 }

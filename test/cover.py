@@ -136,6 +136,11 @@ def check_bow(race, answer, card):
     spots = bow, tip = [Spot(race, card.lane, at, min(latest, answer.last)) for at in [past, Fraction(0)]]
     assert bow.colors and (earliest - 1) * column_time(race) >= IN_PLACE
 
+    # No tag lies over the bow where it meets its line.
+    for tag in [answer.tag(other.lane) for other in answer.cards() if not other.is_dnf]:
+        is_level = any(row in tag.rows for row in bow.colors)
+        assert not (is_level and {card.column - 1, card.column} & set(tag.columns))
+
     # Just outside the times that are given, no rival covers either spot. For a bow in view, those
     # are its own column and the one before.
     assert earliest <= card.column <= latest and card.is_hidden == (earliest < latest)

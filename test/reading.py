@@ -103,7 +103,7 @@ class Page:
         parts = list(self.root)
         [y] = [text.get("y") for text in self.root.iterfind(f"{SVG}text") if text.text == str(lane)]
         [tag] = [
-            Tag(self, leader)
+            Tag(self, leader, box)
             for leader, box, text in zip(parts, parts[1:], parts[2:])
             if leader.get("stroke") == "#fff" and box.get("rx") and text.get("y") == y
         ]
@@ -111,11 +111,15 @@ class Page:
 
 
 class Tag:
-    """It points to the top left corner of the photo's pixel in `column` and `row`."""
+    """It points to the top left corner of the photo's pixel in `column` and `row`. With its
+    outline, it lies over `columns` and `rows`."""
 
-    def __init__(self, page, leader):
+    def __init__(self, page, leader, box):
         _, _, x, y = map(int, re.findall(r"\d+", leader.get("d")))
         self.column, self.row = page.first + x - page.left, y - page.top
+        left, top = page.first + int(box.get("x")) - page.left, int(box.get("y")) - page.top
+        self.columns = range(left - 1, left + int(box.get("width")) + 1)
+        self.rows = range(top - 1, top + int(box.get("height")) + 1)
 
 
 class Card:
