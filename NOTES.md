@@ -31,6 +31,7 @@
 - A hidden bow is always unsettled, even with no rival near it. Its doubt lasts while its spot is covered, even once its paddler has been seen.
 - A bow in view is unsettled if a hidden one could have arrived in its column.
 - A hidden bow could have arrived at any time until its spot is clear and the picture has shown a whole pixel of its hull or crew. A paddle or a reflection doesn't count. If that never happens, every later place gets a `?`.
+- A tag stays level with its lane's label, and 34 pixels or more from each bow in its rows, hidden or not. It takes the nearest such place in front of its own bow, or else behind it. The page is widened if need be, so no tag is left out.
 - A hidden bow's tag and card go by the middle of the whole bow, so they may show only what hides it.
 - A paddler or a paddle can hide a bow as a hull can, and so can the boat's own paddle. A hidden bow still gets its true place, with a `?`.
 - "Hidden behind" names only a finisher's cover on arrival: the nearest lanes in the way in its column, or in the column before if it's clear by then. Lanes that cover its tip are named too. Others may cover its spot during the rest of the times that are given, which never start before the picture does.

@@ -1,13 +1,17 @@
 // The answer: the same photo with each bow marked, and under it a card for each boat, in order.
 import ./race { Label, Lane, Race }
-import ./sheet { Sheet, escaped, faint_ink, ink, lane_fill, margin, photo_top }
+import ./sheet { LaneLabel, Sheet, escaped, faint_ink, ink, lane_fill, margin, photo_top }
 import ./verdict { Finish, Verdict }
 import ./wording
 
 const warning = "#b3261e"
 
 const tag_width = 58
+const tag_height = 22
 const tag_gap = 34
+
+// A tag stays this far above or below a bow's whole pixels, since its edges show in part of others.
+const spare_rows = 3
 
 // A close-up shows this much of the photo around a bow.
 const close_up_columns = 64
@@ -38,21 +42,47 @@ fn hidden_frame(page: Sheet, finish: Finish) -> Text {
   "<rect x='{page.x(window.earliest)}' y='{y}' width='{width}' height='28' fill='none' stroke='#fff' stroke-dasharray='3 2'/>\n"
 }
 
-fn tag(page: Sheet, answer: Verdict, finish: Finish) -> Text {
+// Whether a tag at this place would be on the front of a bow, or nearer to it than tags are to
+// their own.
+fn crowds(page: Sheet, left: Int, y: Int, finish: Finish) -> Bool {
+  bow = page.x(finish.standing.column)
+  reach = tag_height / 2 + spare_rows
+  bow - tag_gap - tag_width < left < bow + tag_gap
+    and finish.sight.top_row - reach <= y - photo_top <= finish.sight.bottom_row + reach
+}
+
+// A tag only moves sideways. That keeps it level with its lane's label, and so off the other tags.
+fn tag_left(page: Sheet, finishers: [Finish], finish: Finish, y: Int) -> Int {
+  claim every other in finishers { not crowds(page, result, y, other) }
+
+  // It goes in front of the bow, unless there's no room before the photo's edge.
+  in_front = page.x(finish.sight.window.earliest) - tag_gap - tag_width
+  for left in reverse page.x(page.film.first)..in_front + 1 {
+    if not finishers.any(other => crowds(page, left, y, other)) { return left }
+  }
+
+  var behind = page.x(finish.standing.column) + tag_gap
+  while finishers.any(other => crowds(page, behind, y, other)) { behind += 1 }
+  behind
+}
+
+data Tag { finish: Finish, label: LaneLabel, left: Int }
+
+fn Tag.new(page: Sheet, finishers: [Finish], finish: Finish) -> Tag {
   label =
     page.labels.first_where(label => label.lane == finish.lane) else panic("every lane has one")
-  place = wording.place(answer, finish)
-  bow = page.x(finish.standing.column)
+  Tag { finish, label, left: tag_left(page, finishers, finish, label.y) }
+}
 
-  // It goes in front of the bow, unless the photo's edge is in the way.
-  in_front = page.x(finish.sight.window.earliest) - tag_gap - tag_width
-  left = if in_front >= page.x(page.film.first) { in_front } else { bow + tag_gap }
-  middle = left + tag_width / 2
+fn Tag.svg(self, page: Sheet, answer: Verdict) -> Text {
+  place = wording.place(answer, @finish)
+  bow = page.x(@finish.standing.column)
+  middle = @left + tag_width / 2
   """
-    <path d='M{middle} {label.y}L{bow - 1} {photo_top + finish.sight.row}' stroke='#fff'{dashes(finish)}/>
-    <rect x='{left}' y='{label.y - 11}' width='{tag_width}' height='22' rx='4' fill='{lane_fill(finish.lane)}' stroke='{ink}'/>
-    <text x='{middle}' y='{label.y + 5}' text-anchor='middle' font-weight='bold'>{place}</text>
-    {sheet.place_in_box(label, place)}
+    <path d='M{middle} {@label.y}L{bow - 1} {photo_top + @finish.sight.row}' stroke='#fff'{dashes(@finish)}/>
+    <rect x='{@left}' y='{@label.y - tag_height / 2}' width='{tag_width}' height='{tag_height}' rx='4' fill='{lane_fill(@finish.lane)}' stroke='{ink}'/>
+    <text x='{middle}' y='{@label.y + 5}' text-anchor='middle' font-weight='bold'>{place}</text>
+    {sheet.place_in_box(@label, place)}
     """
 }
 
@@ -143,7 +173,8 @@ pub fn page(base: Sheet, heat: Race, answer: Verdict) -> Text {
     marks.add(timing_line(base, finish) + hidden_frame(base, finish))
   }
 
-  for finish in finishers { marks.add(tag(base, answer, finish)) }
+  tags = finishers.map(finish => Tag(base, finishers, finish))
+  for tag in tags { marks.add(tag.svg(base, answer)) }
   for label in base.labels {
     if answer.dnfs.first_where(dnf => dnf.lane == label.lane) is some(dnf) {
       marks.add(sheet.place_in_box(label, wording.dnf_mark(dnf)))
@@ -153,7 +184,8 @@ pub fn page(base: Sheet, heat: Race, answer: Verdict) -> Text {
   // The cards go down the page, in two columns if there's room.
   deck = cards(base, heat, answer)
   card_width = deck.map(card => card.width()).max() else panic("a race has a boat")
-  width = max(base.width(), margin + card_width)
+  tags_right = tags.map(tag => tag.left + tag_width).max() else panic("a race has a finisher")
+  width = max(base.width(), margin + max(card_width, tags_right))
   per_column = if margin + 2 * card_width <= width { deck.size.ceil_div(2) } else { deck.size }
   top = base.bottom() + 34
   marks.add(

@@ -39,7 +39,7 @@ fn answer_of(runs: [Run]) -> Verdict {
       is_tied: runs.count(other => other.column == column) > 1,
     }
 
-    sight = Sight { window, hidden_by: [], row: 0 }
+    sight = Sight { window, hidden_by: [], row: 0, top_row: 0, bottom_row: 0 }
     answer.finishes.push(Finish { lane, name: "", standing, sight, early_paddle: run.paddle })
   }
 

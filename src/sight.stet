@@ -316,6 +316,8 @@ pub data Sight {
   window: Window,
   hidden_by: List<Lane>,  // which may be the boat's own lane, if its paddle is in the way
   row: Int,               // the middle of what shows of a bow in view, or of all of a hidden one
+  top_row: Int,           // the first and last that the bow fills, whether they show or not
+  bottom_row: Int,
 }
 
 // All that a Sight says of the picture, for a boat that arrives in this column.
@@ -372,7 +374,8 @@ pub fn of_bow(world: Scene, film: Film, boat: Kayak, arrival: Int) -> Sight {
 
   bow = boat.hull_slice(arrival) else panic("no hull is short enough to pass between two columns")
   spots = Spots(world, boat, bow)
-  if spots.arriving.rows.is_empty() { fail TooSmall { lane: boat.lane } }
+  filled = spots.arriving.rows
+  if filled.is_empty() { fail TooSmall { lane: boat.lane } }
   found = window(
     arrival,
     film,
@@ -395,7 +398,7 @@ pub fn of_bow(world: Scene, film: Film, boat: Kayak, arrival: Int) -> Sight {
   hidden_by = spots.blockers(world, min(arrival, found.latest - 1))
   row = spots.arriving.middle(world, if found.is_hidden() { none } else { arrival })
 
-  Sight { window: found, hidden_by, row }
+  Sight { window: found, hidden_by, row, top_row: filled[0], bottom_row: filled[filled.size - 1] }
 }
 
 // What hides the spot of a boat that doesn't finish, from the column `since` to the picture's end.
