@@ -1,8 +1,7 @@
 # Notes
 
 ## Open questions
-- **May a close-up miss a hidden bow's true arrival?** It's meant to show where the bow reaches the line, but placing it by a time that the photo hides would give the answer away, and rules 5 and 10 come first. So it goes by the column in which the photo first shows the boat, and takes in the 70 before it. A bow that was hidden for longer arrived off its left edge. A boat that's never shown gets the photo's last columns, whether it finished or not.
-- **Is it all right that the close-ups' rulers give a rough order?** Each has to be near its bow, so boats that first show more than 10 columns apart may get different times. Closer boats get the same columns. The alternative is to give every lane the whole finish, which can be thousands of columns.
+- **May the answer's thin lines cross a bow in view?** They do, as before: a boat's line fills the column before its bow, which is a rival's first if that's one column ahead, and a tag's pointer or a hidden bow's frame can cross another bow too. Rule 17 is taken to be met by the bow's card, whose close-up has only its own line. The alternative is to break each line around the other bows.
 
 ## Rules that must always hold
 1. A place goes by the first time that the bow reaches the line. A paddle never wins or loses a place.
@@ -56,6 +55,7 @@
 - A `DNF?` never gets the hidden bow's allowance. A bow in view could only have arrived in its own column.
 - For `paddle` and `tie`, a hidden rival counts by its true column. A finisher that's called `DNF`, or given the same place as a DNF, is `order`, and so is a DNF that's given a place.
 - Only a missing file ends a key. One that's there but can't be read is refused, as is a link that's broken or leads out of the key's folder.
+- A close-up goes by the column in which the photo first shows its boat, and takes in the 70 before it. Placing it by a time that the photo hides would break rules 5 and 10.
 - A close-up is 100 columns wide, or the whole photo if that's less. It starts on a multiple of 10, unless the photo's end is in the way, so a bow has no fixed place in it.
 - Boats that first show within 10 columns of each other get the same columns, and so does a chain of such boats. Their close-ups are widened to hold them all.
 - A close-up has every row that its boat's hull could fill, so it may have more than 38.
