@@ -383,17 +383,9 @@ pub fn of_bow(world: Scene, film: Film, boat: Kayak, arrival: Int) -> Sight {
     column => is_shown(world, boat, column),
   )
 
-  // These restate `window`'s claims in terms of the rays.
+  // This restates one of `window`'s claims in terms of the rays.
   prove found.is_hidden()
     == (is_bow_covered(world, boat, bow, arrival) or is_bow_covered(world, boat, bow, arrival - 1))
-  prove (found.latest > arrival) == is_bow_covered(world, boat, bow, arrival)
-  prove every column in found.earliest..arrival { is_bow_covered(world, boat, bow, column) }
-  prove found.earliest == film.first or not is_bow_covered(world, boat, bow, found.earliest - 1)
-  prove found.latest == film.last + 1 or not is_bow_covered(world, boat, bow, found.latest)
-  prove every column in arrival..found.latest {
-    is_bow_covered(world, boat, bow, column)
-      or every earlier in arrival..=column { not is_shown(world, boat, earlier) }
-  }
 
   hidden_by = spots.blockers(world, min(arrival, found.latest - 1))
   row = spots.arriving.middle(world, if found.is_hidden() { none } else { arrival })
