@@ -1,5 +1,4 @@
 // What the camera sees: its rays fan out over the finish line, one above another.
-import arrays
 import ./kayak { Kayak }
 import ./paddler { Part }
 import ./race { Camera, Lane, Race }
@@ -54,19 +53,16 @@ pub fn Scene.rays(self, row: Int) -> [Ray; rays_per_row] {
   rays
 }
 
+fn Scene.row_at(self, slope: F64) -> F64 { (@top_slope - slope) / @slope_per_row }
+
 // Returns how far down the picture a point on the finish line is, in rows.
-pub fn Scene.row_of(self, y: F64, z: F64) -> F64 {
-  (@top_slope - (z - F64(@camera.height)) / y) / @slope_per_row
-}
+pub fn Scene.row_of(self, y: F64, z: F64) -> F64 { @row_at((z - F64(@camera.height)) / y) }
 
 // Returns the first and last of the picture's rows in which something in this box could show.
 pub fn Scene.rows_of(self, box: Bounds) -> (Int, Int) {
-  (lowest_slope, highest_slope) = box.slopes(F64(@camera.height))
-  [first, last] = arrays.map([highest_slope, lowest_slope], slope => {
-    ((@top_slope - slope) / @slope_per_row).to_int_clamped(0, @camera.rows - 1)
-  })
-
-  (first, last)
+  (low, high) = box.slopes(F64(@camera.height))
+  last = @camera.rows - 1
+  (@row_at(high).to_int_clamped(0, last), @row_at(low).to_int_clamped(0, last))
 }
 
 pub data Seen { lane: Lane, part: Part, hit: Hit }

@@ -1,6 +1,5 @@
 // What the picture shows of a bow or a paddle as it reaches the line, or of the spot that a bow
-// never reaches.
-// This casts the picture's own rays, so it can't disagree with the picture.
+// never reaches. This casts the picture's own rays, so it can't disagree with the picture.
 import ./film { Film }
 import ./kayak { Kayak }
 import ./race { Lane }
