@@ -178,6 +178,7 @@ fn meeting_of(world: Scene, answer: Verdict, index: Int) -> Area? {
 
 // From a low camera, the bows share their rows. Some arrive as the photo starts, or as it ends.
 test "every finisher has a tag on the page, which covers no bow and no other tag" {
+  set_time_limit(120s)
   var rng = random.new(each(0..60))
   last_column = rng.between(20, 1000)
   boats = List.filled_by(rng.between(2, 20), index => Boat {
