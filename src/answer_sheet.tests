@@ -1,25 +1,15 @@
 import random
-import ./practice_sheet
 import ./race { Boat, Camera, Hull, Race }
-import ./samples { race_of, steady }
+import ./samples { pages_of, race_of, steady, without_photo }
 import ./scene { Scene }
-import ./strip
 
-// Returns the practice picture and the answer.
-fn pages(take boats: List<Boat>) -> (Text, Text) {
-  pages_of(race_of(boats, Camera { column_ms: 10, height: 6, rows: 200, seconds: 3 }))
-}
-
-fn pages_of(heat: Race) -> (Text, Text) {
-  answer = verdict.judge(heat)
-  world = Scene(heat)
-  base = Sheet(heat.title, world, strip.develop(world, answer.film))
-  (practice_sheet.page(base, world, none), page(base, heat, answer))
+fn coarse_race(take boats: List<Boat>) -> Race {
+  race_of(boats, Camera { column_ms: 10, height: 6, rows: 200, seconds: 3 })
 }
 
 test "a line touches the front of a bow, and is dashed if the bow is hidden" {
   // The photo starts with column 0, at 136 on the page. The bows arrive in columns 47 and 100.
-  (_, answer) = pages([steady(1, 2.32), steady(2, 5)])
+  answer = pages_of(coarse_race([steady(1, 2.32), steady(2, 5)])).answer
   expect answer.contains("<path d='M182.5 100v200' stroke='#f2432f' stroke-opacity='0.8'/>")
   expect answer.contains(
     "<path d='M235.5 100v200' stroke='#ffd21f' stroke-opacity='0.8' stroke-dasharray"
@@ -28,30 +18,27 @@ test "a line touches the front of a bow, and is dashed if the bow is hidden" {
 }
 
 test "the cards are in finishing order, with names escaped" {
-  (_, answer) = pages([
+  heat = coarse_race([
     Boat { ..steady(1, 99), name: "Last" },
     Boat { ..steady(3, 5.1), name: "<Second>" },
     Boat { ..steady(5, 5), name: "First" },
   ])
+  answer = pages_of(heat).answer
   positions = [">First<", ">&lt;Second&gt;<", ">Last<"].filter_map(name => answer.find_bytes(name))
   expect positions.size == 3 and positions.is_sorted()
 }
 
 // Lane 1's paddler is on the line as the camera stops.
 test "a DNF's mark is in its lane's box and on its card" {
-  (_, answer) = pages([steady(1, 12.32), steady(2, 99), steady(6, 99)])
+  answer = pages_of(coarse_race([steady(1, 12.32), steady(2, 99), steady(6, 99)])).answer
   expect answer.count(">DNF?<") == 2 and answer.count(">DNF<") == 2
   expect answer.count("Its spot is hidden behind lane 1,") == 1
   expect answer.count(wording.cannot_settle) == 1
 }
 
-fn without_photo(svg: Str) -> List<Str> {
-  svg.lines().filter(line => not line.starts_with("<image"))
-}
-
 test "apart from the photo, the practice picture is the same whoever wins" {
-  (one_wins, _) = pages([steady(1, 5), steady(2, 5.1), steady(3, 5.1)])
-  (three_wins, _) = pages([steady(3, 5), steady(2, 5.05), steady(1, 5.1)])
+  one_wins = pages_of(coarse_race([steady(1, 5), steady(2, 5.1), steady(3, 5.1)])).practice
+  three_wins = pages_of(coarse_race([steady(3, 5), steady(2, 5.05), steady(1, 5.1)])).practice
   expect one_wins != three_wins
   expect without_photo(one_wins) == without_photo(three_wins)
 }
@@ -68,7 +55,7 @@ test "a title and a name of 60 Ws end within the answer" {
   heat = Race { title: wide, camera: Camera { column_ms: 5, rows: 300 }, boats: [boat] }
   expect wording.report(heat, verdict.judge(heat)) == "{wide}\n1st    lane 1    1.000 s  {wide}\n"
 
-  (_, answer) = pages_of(heat)
+  answer = pages_of(heat).answer
   width = F64(number_after(answer, " width='"))
   expect 24.0 + 22.0 * (4.28 + 60.0 * 0.944) <= width
   expect 24.0 + 436.0 + 16.0 * 60.0 * 0.944 <= width
@@ -118,7 +105,7 @@ test "every title and name ends within its page, and before the next card" (
   ]
 
   heat = race_of(boats, Camera { column_ms: 2, rows: 100, seconds: 2 })
-  (practice, answer) = pages_of(Race { ..heat, title })
+  samples.Pages { practice, answer } = pages_of(Race { ..heat, title })
   for svg in [practice, answer] {
     expect span_of(title, title_letter.ems, svg).1 <= F64(number_after(svg, " width='"))
   }
@@ -141,7 +128,7 @@ test "a card holds, and a tag points to, the part of a bow that shows" {
     == "Photo finish\n1st    lane 1    2.000 s\n2nd    lane 2    2.240 s\n"
 
   // The photo starts with column 1890, at 136 across and 100 down the page.
-  (_, answer) = pages_of(heat)
+  answer = pages_of(heat).answer
   top = number_after(answer, "viewBox='318 ")
   expect top <= 499 and 502 < top + 38
   expect 499 <= number_after(answer, "L485 ") - 100 <= 502
@@ -194,7 +181,7 @@ test "every finisher has a tag on the page, which covers no bow and no other tag
     rows: rng.between(200, 400),
   })
 
-  (world, answer, svg) = (Scene(heat), verdict.judge(heat), pages_of(heat).1)
+  (world, answer, svg) = (Scene(heat), verdict.judge(heat), pages_of(heat).answer)
   bows = List.filled_by(boats.size, index => meeting_of(world, answer, index) else panic("it's in"))
   tags = tags_on(svg)
   expect tags.size == boats.size

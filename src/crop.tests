@@ -1,5 +1,5 @@
 import ./race { Boat, Camera, Hull, Race, SpeedPoint }
-import ./samples { low_camera, race_of, steady }
+import ./samples { low_camera, race_of, steady, stopping, tall }
 import ./verdict
 
 fn crops_of(heat: Race) -> List<Crop> { of_boats(Scene(heat), verdict.judge(heat).film) }
@@ -58,8 +58,7 @@ fn with_speeds(
 // Lane 1's tall hull hides lane 2's, in two races that differ only in what can't be seen.
 fn expect_same_crops(cover: Boat, one: Boat, other: Boat) {
   camera = Camera { ..low_camera, column_ms: 5, seconds: 3 }
-  heats =
-    [one, other].map(boat => race_of([Boat { ..cover, hull: Hull { height: 0.5 } }, boat], camera))
+  heats = [one, other].map(boat => race_of([tall(cover), boat], camera))
   answers = heats.map(verdict.judge)
   expect answers[0].finishes[1]?.standing != answers[1].finishes[1]?.standing
   expect answers[0].film == answers[1].film
@@ -67,12 +66,7 @@ fn expect_same_crops(cover: Boat, one: Boat, other: Boat) {
 }
 
 test "a boat that stops out of sight has the same close-up whether it finished or not" {
-  stops: List<(race.Seconds, race.Speed)> = [(0.5, 4), (1.5, 0)]
-  expect_same_crops(
-    with_speeds(1, 2, stops),
-    with_speeds(2, 4.01, stops),
-    with_speeds(2, 3.99, stops),
-  )
+  expect_same_crops(stopping(1, 2), stopping(2, 4.01), stopping(2, 3.99))
 }
 
 // One crosses and then waits, and the other waits and then crosses. They come into view alike.

@@ -1,19 +1,12 @@
 import ./film { Film }
-import ./race { Boat, Camera }
-import ./samples { race_of, steady }
-import ./strip
-import ./verdict
+import ./race { Camera }
+import ./samples { pages_of, race_of, sheet_of, steady, without_photo }
 
-fn page_of(take boats: List<Boat>, zoom: Zoom?) -> Text {
-  heat = race_of(boats, Camera { column_ms: 10, rows: 200, seconds: 3 })
-  world = Scene(heat)
-  page(Sheet(heat.title, world, strip.develop(world, verdict.judge(heat).film)), world, zoom)
-}
+const coarse_camera = Camera { column_ms: 10, rows: 200, seconds: 3 }
 
 test "a close-up has a tick at the middle of each column, and the photo's time for every tenth" {
   heat = race_of([steady(1, 5)], Camera { column_ms: 2, rows: 100 })
-  world = Scene(heat)
-  base = Sheet(heat.title, world, strip.develop(world, Film { first: 493, last: 510 }))
+  base = sheet_of(heat, Film { first: 493, last: 510 })
   part = Crop { lane: 1, columns: Film { first: 499, last: 501 }, top: 7, rows: 40 }
   svg = close_up(base, part, 3, 0, 0)
   expect svg.contains("<svg y='40' width='9' height='120' viewBox='6 7 3 40'><use href='#photo'/>")
@@ -22,19 +15,16 @@ test "a close-up has a tick at the middle of each column, and the photo's time f
 }
 
 test "every boat has a close-up, even one that doesn't finish, but only with a zoom" {
-  boats: List<Boat> = [steady(3, 5), steady(1, 99)]
-  expect page_of(boats, each(2, 8)).count("<use href='#photo'/>") == 2
-  expect not page_of(boats, none).contains("<use")
-}
-
-fn without_photo(svg: Str) -> List<Str> {
-  svg.lines().filter(line => not line.starts_with("<image"))
+  heat = race_of([steady(3, 5), steady(1, 99)], coarse_camera)
+  expect pages_of(heat, each(2, 8)).practice.count("<use href='#photo'/>") == 2
+  expect not pages_of(heat).practice.contains("<use")
 }
 
 // These arrive in columns 99 to 101, on either side of a round time.
 test "apart from the photo, a page with close-ups is the same whoever wins" {
-  one_wins = page_of([steady(1, 4.95), steady(2, 5.05), steady(3, 5.05)], 4)
-  three_wins = page_of([steady(3, 4.95), steady(2, 5), steady(1, 5.05)], 4)
-  expect one_wins != three_wins
-  expect without_photo(one_wins) == without_photo(three_wins)
+  one_wins = race_of([steady(1, 4.95), steady(2, 5.05), steady(3, 5.05)], coarse_camera)
+  three_wins = race_of([steady(3, 4.95), steady(2, 5), steady(1, 5.05)], coarse_camera)
+  (one, three) = (pages_of(one_wins, 4).practice, pages_of(three_wins, 4).practice)
+  expect one != three
+  expect without_photo(one) == without_photo(three)
 }

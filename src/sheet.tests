@@ -1,24 +1,15 @@
 import ./practice_sheet
 import ./race { Camera, Race }
-import ./samples { race_of, steady }
-
-fn sheet_of(heat: Race, film: Film) -> Sheet {
-  world = Scene(heat)
-  Sheet(heat.title, world, strip.develop(world, film))
-}
-
-fn practice_of(heat: Race, film: Film) -> Text {
-  practice_sheet.page(sheet_of(heat, film), Scene(heat), none)
-}
+import ./samples { pages_of, race_of, sheet_of, steady }
 
 test "a title can't add markup" {
   heat = Race { ..race_of([steady(1, 5)]), title: "<script>Tom & Jo</script>" }
-  expect practice_of(heat, Film { first: 0, last: 1 }).contains("&lt;script&gt;Tom &amp; Jo")
+  expect pages_of(heat).practice.contains("&lt;script&gt;Tom &amp; Jo")
 }
 
 test "the ruler puts a time at the middle of its column" {
   heat = race_of([steady(1, 5)], Camera { column_ms: 2, rows: 100 })
-  page = practice_of(heat, Film { first: 490, last: 510 })
+  page = practice_sheet.page(sheet_of(heat, Film { first: 490, last: 510 }), Scene(heat), none)
   expect page.contains("<text x='146.5' y='228'>1.00 s</text>")
   expect page.contains("<path d='M146 100h1v100h-1z'><title>1.000 s</title>")
 }

@@ -1,6 +1,6 @@
 import random
 import ./race { Boat, Camera, Hull, Race }
-import ./samples { low_camera, pixels_of, race_of, steady }
+import ./samples { low_camera, pixels_of, race_of, steady, tall }
 import ./strip
 import ./track { Track }
 
@@ -36,8 +36,8 @@ test "a bow in open water is timed to its column" {
 }
 
 test "a nearer hull hides a bow for as long as it's on the line" {
-  tall = Boat { ..steady(1, 4), hull: Hull { height: 0.4 } }
-  sight = sight_of(race_of([tall, steady(2, 5)], low_camera), 1)
+  near = tall(steady(1, 4), height: 0.4)
+  sight = sight_of(race_of([near, steady(2, 5)], low_camera), 1)
   expect sight.window.earliest == 800 and 1780 < sight.window.latest <= 1841
   expect sight.hidden_by == [1]
 }
@@ -47,9 +47,9 @@ test "a farther boat hides nothing" {
 }
 
 test "a nearer boat hides nothing from a bow that's one column ahead, but hides one that ties" {
-  tall = Boat { ..steady(1, 5), hull: Hull { height: 0.4 } }
-  expect not sight_of(race_of([tall, steady(2, 4.995)], low_camera), 1).window.is_hidden()
-  expect sight_of(race_of([tall, steady(2, 5)], low_camera), 1).window.is_hidden()
+  near = tall(steady(1, 5), height: 0.4)
+  expect not sight_of(race_of([near, steady(2, 4.995)], low_camera), 1).window.is_hidden()
+  expect sight_of(race_of([near, steady(2, 5)], low_camera), 1).window.is_hidden()
 }
 
 test "a nearer paddler hides a bow, unless the camera looks over them" {
@@ -77,8 +77,6 @@ fn cover_of(heat: Race, index: Int, first: Int, last: Int) -> Cover? {
   world = Scene(heat)
   final_cover(world, Film { first, last }, world.kayaks[index])
 }
-
-fn tall(boat: Boat) -> Boat { Boat { ..boat, hull: Hull { height: 0.5 } } }
 
 // Lane 1 is on the line from column 800 to 1840, and lane 2 from 1500 to 2540.
 test "a DNF's cover is timed from its start, within the picture, and named by its end" {
@@ -151,7 +149,7 @@ test "a bow is hidden if its tip could have been on the line unseen, a column be
   short = Boat { ..on_it, start: on_it.start + 0.001 }
   near = steady(1, race.StartDistance.units(run - rng.between(0, 900)))
   for deck in 150..=500 by 10 {
-    cover = Boat { ..near, hull: Hull { height: race.DeckHeight.units(deck) } }
+    cover = tall(near, race.DeckHeight.units(deck))
     heat = race_of([cover, short], camera)
     if pixels_of(heat, 100) == pixels_of(race_of([cover, on_it], camera), 100) {
       world = Scene(heat)

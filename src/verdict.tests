@@ -1,6 +1,6 @@
 import random
 import ./race { Boat, Camera, Hull, Rhythm, RhythmPoint, SpeedPoint }
-import ./samples { low_camera, pixels_of, race_of, steady }
+import ./samples { low_camera, pixels_of, race_of, steady, tall }
 
 fn summary(heat: Race) -> Text {
   verdict = judge(heat)
@@ -44,15 +44,14 @@ const pauses: race.Speeds = [
 
 // In the picture, lane 3 arrives at 1.7 s and lane 2 at 2.08 s, both in open water.
 test "a bow that crosses and backs out unseen leaves the boats that seem to beat it unsettled" {
-  tall = Boat { ..steady(1, 2), hull: Hull { height: 0.5 } }
   unseen = Boat { lane: 2, start: 3.2, speeds: backs_up }
-  heat = race_of([tall, unseen, steady(3, 8.5), steady(4, 18)], low_camera)
+  heat = race_of([tall(steady(1, 2)), unseen, steady(3, 8.5), steady(4, 18)], low_camera)
   expect summary(heat) == "1:1? 2:2? 3:3? 4:4"
 }
 
 // Lane 1's paddler waits on the line, right in front of the camera.
 test "a boat that passes wholly unseen leaves every later place unsettled" {
-  waiting = Boat { lane: 1, start: 0.1, speeds: pauses, hull: Hull { height: 0.5 } }
+  waiting = tall(Boat { lane: 1, start: 0.1, speeds: pauses })
   heat = race_of([waiting, steady(2, 5), steady(3, 20)], Camera { ..low_camera, distance: 2 })
   expect summary(heat) == "1:1? 2:2? 3:3?"
 }

@@ -1,7 +1,7 @@
 import random
 import ./film { Film }
 import ./race { Boat, Hull, RhythmPoint, SpeedPoint }
-import ./samples { race_of, steady }
+import ./samples { race_of, steady, stopping, tall }
 import ./strip
 
 fn answer_to(heat: Race) -> Text { report(heat, verdict.judge(heat)) }
@@ -40,8 +40,8 @@ test "a hidden bow, and a bow in view that it leaves in doubt" {
 }
 
 test "a bow that's still hidden when the camera stops has no latest time" {
-  tall = Boat { ..steady(1, 4), hull: Hull { height: 0.4 } }
-  heat = race_of([tall, steady(2, 5)], Camera { ..samples.low_camera, seconds: 1 })
+  near = tall(steady(1, 4), height: 0.4)
+  heat = race_of([near, steady(2, 5)], Camera { ..samples.low_camera, seconds: 1 })
   expect answer_to(heat).contains("could have arrived from 0.800 s on.")
 }
 
@@ -120,17 +120,6 @@ test "a DNF's bow really is short of the line at the time that its remark names"
     else panic("it names one time")
   expect 5.0 * named < F64(boat.start)
 }
-
-// It stops after 4 m, at 1.5 s.
-const stops: race.Speeds = [
-  SpeedPoint { at: 0, speed: 4 },
-  SpeedPoint { at: 0.5, speed: 4 },
-  SpeedPoint { at: 1.5, speed: 0 },
-]
-
-fn stopping(lane: Lane, start: race.StartDistance) -> Boat { Boat { lane, start, speeds: stops } }
-
-fn tall(boat: Boat) -> Boat { Boat { ..boat, hull: Hull { height: 0.5 } } }
 
 fn from_the_water(take boats: List<Boat>, seconds: race.Seconds = 3) -> Text {
   answer_to(race_of(boats, Camera { column_ms: 5, seconds, height: 0.5 }))
@@ -233,10 +222,7 @@ test "a picture that ends the same whether or not a boat arrives settles nothing
   for lane in [1, 2, 4] {
     start = race.StartDistance.units(rng.between(500, if lane == 4 { 9000 } else { 3900 }))
     boat = if lane != 4 and rng.chance(0.7) { stopping(lane, start) } else { steady(lane, start) }
-    others.push(Boat {
-      ..boat,
-      hull: Hull { height: race.DeckHeight.units(rng.between(150, 500)) },
-    })
+    others.push(tall(boat, race.DeckHeight.units(rng.between(150, 500))))
   }
 
   hull = Hull { nose: rng.choice(race.Nose.all) else panic("there's a choice") }
