@@ -6,7 +6,7 @@ from fractions import Fraction
 from pathlib import Path
 
 import races
-from races import BACKS_UP, STEADY, STOPS, boat
+from races import BACKS_UP, STEADY, STOPS, TALLEST, boat, full_course
 from reading import SVG, Page, draw, run
 
 
@@ -116,18 +116,16 @@ assert len({place for seed in range(14) for place in check(races.seeded(seed), n
 
 # A full course, with its boats a column apart and then ten, and photos of 2 and 11 columns.
 for zoom in [2, 8]:
-    for step in [25, 250]:
-        boats = [boat(lane, (7000 - step * lane) / 1000, STEADY) for lane in range(1, 21)]
-        check(races.race("Full course", boats, distance=100, height=40, rows=1000), zoom)
+    for gap_mm in [25, 250]:
+        check(races.race("Full course", full_course(gap_mm), distance=100, height=40, rows=1000), zoom)
     for seconds in [0.005, 0.05]:
         check(races.race("On the line", [boat(1, 0.04, STEADY), boat(2, 0.02, STEADY)], seconds=seconds), zoom)
 
 # Races that have the same picture and different answers still have the same page.
-TALL = {"height": 0.5}
 WAITS_SHORT = [(1.5, 0), (1.7, 5)]  # From 2.4 m, it ends up level with one that backs up from 3.2 m.
 for cover, one, other in [
-    (boat(1, 2, STOPS, hull=TALL), boat(2, 4.01, STOPS), boat(2, 3.99, STOPS)),
-    (boat(1, 2, STEADY, hull=TALL), boat(2, 3.2, BACKS_UP), boat(2, 2.4, WAITS_SHORT)),
+    (boat(1, 2, STOPS, hull=TALLEST), boat(2, 4.01, STOPS), boat(2, 3.99, STOPS)),
+    (boat(1, 2, STEADY, hull=TALLEST), boat(2, 3.2, BACKS_UP), boat(2, 2.4, WAITS_SHORT)),
 ]:
     pages, answers = set(), set()
     for hidden in [one, other]:

@@ -9,16 +9,13 @@ from fractions import Fraction
 from functools import cached_property
 
 import races
+from races import speeds
 from reading import Page, column_time, draw, is_painted, past_line
 
 IN_PLACE = Fraction("0.05")  # A held bow is in place by this time.
 
 # A paddle that's kept still, square across the boat.
 STOWED = {"rhythm": [{"at": 0, "strokes_per_minute": 0}], "phase": Fraction("0.322")}
-
-
-def speeds(*points):
-    return [{"at": at, "speed": speed} for at, speed in points]
 
 
 def held(boat, past, until):
@@ -28,7 +25,7 @@ def held(boat, past, until):
     b, rest = divmod(1000 * past + 1, Fraction(1, 40))
     a = round(2000 * rest)
     milli = Fraction(1, 1000)
-    path = speeds((0, a * milli), (milli, b * milli), (IN_PLACE, 0), (until, 0), (until + milli, 1))
+    path = speeds([(0, a * milli), (milli, b * milli), (IN_PLACE, 0), (until, 0), (until + milli, 1)])
     hull = {**boat.get("hull", {}), "paddlers": 1}
     return {**boat, **STOWED, "start": milli, "speeds": path, "hull": hull}
 
@@ -36,7 +33,7 @@ def held(boat, past, until):
 def redraw(race, boats, **camera):
     """The other boats wait far up their lanes, so that the camera takes in the same view."""
     lanes = [boat["lane"] for boat in boats]
-    waiting = {"start": 1000, "speeds": speeds((0, 0))}
+    waiting = {"start": 1000, "speeds": speeds([(0, 0)])}
     others = [{**boat, **waiting} for boat in race["boats"] if boat["lane"] not in lanes]
     changed = {**race, "camera": {**race["camera"], **camera}, "boats": boats + others}
     draw(changed)

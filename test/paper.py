@@ -10,7 +10,7 @@ import xml.etree.ElementTree as xml
 import zlib
 from pathlib import Path
 
-from races import STEADY, boat, race
+from races import STEADY, boat, full_course, race
 from reading import SVG, draw, run
 
 CHROMIUM = shutil.which("chromium")
@@ -72,10 +72,9 @@ for number in range(1, 9):
 # The smallest pages, the tallest, those that a title widens, and wide ones. Chromium takes 15 s over
 # each of the widest, so slow/widest.sh asks for those.
 COLUMN_MS = float(os.environ.get("COLUMN_MS", 0.5))
-FULL_COURSE = [boat(lane, (7000 - 25 * lane) / 1000, STEADY) for lane in range(1, 21)]
 for heat, zoom in [
     (race("Small", [boat(1, 0.04, STEADY)], seconds=0.05, rows=100), []),
-    (race("Tall", FULL_COURSE, distance=100, height=40, rows=2000), ["--zoom", 8]),
+    (race("Tall", full_course(25), distance=100, height=40, rows=2000), ["--zoom", 8]),
     (race("W" * 60, [boat(1, 5, STEADY)]), ["--zoom", 2]),
     (race("Wide", [boat(1, 1, [(0, 1.75)])], column_ms=COLUMN_MS, seconds=4, rows=100), ["--zoom", 4]),
 ]:

@@ -10,9 +10,12 @@ def seeded(seed):
     return from_json(run("invent", seed, "--boats", 3 + seed % 7))
 
 
-def boat(lane, start, speeds, **more):
-    speeds = [{"at": at, "speed": speed} for at, speed in speeds]
-    return {"lane": lane, "name": f"Crew {chr(64 + lane)}", "start": start, "speeds": speeds, **more}
+def speeds(points):
+    return [{"at": at, "speed": speed} for at, speed in points]
+
+
+def boat(lane, start, points, **more):
+    return {"lane": lane, "name": f"Crew {chr(64 + lane)}", "start": start, "speeds": speeds(points), **more}
 
 
 def race(title, boats, **camera):
@@ -26,6 +29,7 @@ STOPS = [(0, 4), (0.5, 4), (1.5, 0)]  # after 4 m
 STARTS_BACKWARD = [(0.2, -1), (1, 5)]
 PAUSES = [(0.5, 5), (0.6, 0), (2.5, 0), (2.6, 5)]  # after 2.75 m
 TALL = {"height": 0.4}
+TALLEST = {"height": 0.5}  # the most that a race file allows
 PLAYBOAT = {"length": 1.5, "beam": 0.66, "height": 0.3, "nose": "round"}
 
 WRITTEN = [
@@ -65,12 +69,12 @@ WRITTEN = [
     race("Hidden, and then backs out", [boat(1, 2, STEADY), boat(2, 3, BACKS_UP)], height=1),
     race(
         "Over and back out of sight",
-        [boat(1, 2, STEADY, hull={"height": 0.5}), boat(2, 3.2, BACKS_UP), boat(3, 8.5, STEADY)],
+        [boat(1, 2, STEADY, hull=TALLEST), boat(2, 3.2, BACKS_UP), boat(3, 8.5, STEADY)],
         height=0.5,
     ),
     race(
         "Right through out of sight",
-        [boat(1, 0.3, PAUSES, hull={"height": 0.5}), boat(2, 5, STEADY), boat(3, 20, STEADY)],
+        [boat(1, 0.3, PAUSES, hull=TALLEST), boat(2, 5, STEADY), boat(3, 20, STEADY)],
         height=0.5,
         distance=2,
         seconds=5,
@@ -96,16 +100,21 @@ WRITTEN = [
 ]
 
 
+def full_course(gap_mm):
+    """Returns a boat for each of the 20 lanes, each this far ahead of the one before."""
+    return [boat(lane, (7000 - gap_mm * lane) / 1000, STEADY) for lane in range(1, 21)]
+
+
 def mixed(seed, seconds=3):
     rng = random.Random(seed)
     boats = []
     for lane in rng.sample(range(1, 6), rng.randint(2, 5)):
-        speeds = rng.choice([STEADY, [(0, 3), (2, 6)], BACKS_UP, STOPS, STARTS_BACKWARD])
+        points = rng.choice([STEADY, [(0, 3), (2, 6)], BACKS_UP, STOPS, STARTS_BACKWARD])
         hull = rng.choice([{}, TALL, PLAYBOAT, {"nose": "raked"}, {"length": 6.5, "paddlers": 2}])
         start = rng.randint(2000, 5000) / 1000
-        boats.append(boat(lane, start, speeds, hull=hull, phase=rng.randrange(1000) / 1000))
+        boats.append(boat(lane, start, points, hull=hull, phase=rng.randrange(1000) / 1000))
 
-    boats[0]["speeds"] = boat(1, 1, STEADY)["speeds"]  # Somebody has to finish.
+    boats[0]["speeds"] = speeds(STEADY)  # Somebody has to finish.
     height, column_ms = rng.choice([0.5, 1, 2, 4, 8, 25]), rng.choice([2.5, 5, 10])
     return race(f"Mixed {seed}", boats, height=height, column_ms=column_ms, seconds=seconds)
 
