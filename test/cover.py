@@ -54,7 +54,16 @@ def spot_of(race, boat, past):
 
 def first_sightings(race, boat, answer, card):
     """Returns the first column, from its arrival on, with a pixel of the boat's color that no rival
-    covers. That may be part water, so it also returns the first with one that's well inside it."""
+    covers. That may be part water, so it also returns the first with one that's well inside it.
+
+    This has limits, which none of today's races reach, but about one new mixed race in 60 does:
+    - It goes by the lane's hue, so it's late for a boat that first shows as a glinting deck or an arm.
+    - The photo of the boat alone ends soon after it stops, so it misses a stopped boat that's
+      uncovered later.
+    - A blade has nearly that hue, so it can be early for a bow that's behind its own paddle.
+
+    So if a new race fails a check that uses these columns, look at its photo before blaming the
+    program."""
     paint = bytes.fromhex(card.color[1:])
     alone = redraw(race, [boat])
 
@@ -163,11 +172,12 @@ def check_bow(race, answer, card):
 
     # The times don't end until the picture has shown that the boat got there.
     glimpse, sighting = first_sightings(race, boat, answer, card)
-    assert glimpse <= latest
+    assert glimpse <= latest, "first_sightings may be late: see its limits"
 
     # Within those times, a spot is covered, except while the boat has arrived and is yet to be seen.
     for column in [*range(earliest, card.column), *range(sighting, latest)]:
-        assert bow.is_covered(column) or tip.is_covered(column)
+        hint = "first_sightings may be early: see its limits" if column >= sighting else ""
+        assert bow.is_covered(column) or tip.is_covered(column), hint
     check_behind(spots, card.behind, min(card.column, latest - 1))
 
 

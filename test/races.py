@@ -1,5 +1,7 @@
 """The races that the scripts draw. A seed only gives tidy ones, so these add what a trainer may
-write: a low camera, and boats that back up, stop on the line or never finish."""
+write: a low camera, and boats that back up, stop on the line or never finish.
+
+Before adding a race, read the limits of first_sightings in cover.py."""
 import json
 import random
 
