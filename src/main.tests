@@ -2,12 +2,7 @@
 import io
 import system { FakeDisk }
 import server/scenarios { CommandResult, read_file, run_command, write_file }
-
-const duel = `
-  {"title":"Duel","camera":{"rows":100,"column_ms":2,"seconds":3},"boats":[
-  {"lane":1,"name":"Ada","start":5,"speeds":[{"at":0,"speed":5}]},
-  {"lane":2,"name":"Bo","start":4.99,"speeds":[{"at":0,"speed":5}]}]}
-  `
+import ./commands/race_files { brief_duel, duel }
 
 fn with_tool(scene: fn()) {
   scenarios.run(main, autostart: false, files: [("duel.json", duel)], scene)
@@ -86,9 +81,8 @@ test "a power cut never leaves one race's answer beside another's picture"
 
 test "two runs into one folder never leave one's answer beside the other's picture" with scenarios {
   with_tool(() => {
-    brief = duel.replace(`"column_ms":2`, `"column_ms":20`)
-    write_file("a.json", brief)
-    write_file("b.json", brief.replace("4.99", "5.2"))
+    write_file("a.json", brief_duel)
+    write_file("b.json", brief_duel.replace("4.99", "5.2"))
     scenarios.check_concurrent("draw a.json -o heat", "draw b.json -o heat")
   })
 }
@@ -143,14 +137,12 @@ test "a set that can't be saved is reported" with scenarios {
 }
 
 // A seeded race takes too long to draw at every step of a save.
-fn brief_duel(title: race.Label) -> Race {
-  Race { ..race.parse(duel.replace(`"column_ms":2`, `"column_ms":20`)), title }
-}
+fn brief_race(title: race.Label) -> Race { Race { ..race.parse(brief_duel), title } }
 
 test "a power cut never leaves a blank sheet in a set that isn't whole"
     with Fs, Disk, FileInfo, FileControl = FakeDisk.new() {
   Disk.power_loss_after = each(0..50)
-  save_set("course", [brief_duel("A")], none) catch _ {}
+  save_set("course", [brief_race("A")], none) catch _ {}
   Disk.restart(each(0..3))
   if io.exists("course/handout/calls.txt") {
     expect io.exists("course/key/1.json") and io.exists("course/key/1.svg")
@@ -160,7 +152,7 @@ test "a power cut never leaves a blank sheet in a set that isn't whole"
 
 fn save_brief_set() -> u8 {
   [title] = Env.args() else panic("the test gives a title")
-  save_set("course", [brief_duel(title.text())], none) catch _ { return 2 }
+  save_set("course", [brief_race(title.text())], none) catch _ { return 2 }
   0
 }
 
@@ -168,105 +160,9 @@ test "two sets into one folder never mix" with scenarios {
   scenarios.run(save_brief_set, autostart: false, () => scenarios.check_concurrent("A", "B"))
 }
 
-// Sheets to mark, and the races that they're about.
-const heat_1 = `
-  {"title":"Heat 1","camera":{"column_ms":5,"rows":300},"boats":[
-  {"lane":1,"start":2,"speeds":[{"at":0,"speed":4}]},
-  {"lane":2,"start":2.02,"speeds":[{"at":0,"speed":4}]},
-  {"lane":3,"start":2,"speeds":[{"at":0,"speed":4}]},
-  {"lane":5,"start":2.06,"speeds":[{"at":0,"speed":4}]}]}
-  `
-
-const club_final = `
-  {"title":"Club final","camera":{"column_ms":1,"height":7},"boats":[
-  {"lane":1,"name":"Ada","start":9.8,"speeds":[{"at":0,"speed":4.6},{"at":2,"speed":5.2}],
-   "rhythm":[{"at":0,"strokes_per_minute":105},{"at":2,"strokes_per_minute":135}]},
-  {"lane":2,"name":"Bo","start":12.05,"speeds":[{"at":0,"speed":4.8}],"phase":0.3},
-  {"lane":3,"name":"Cleo and Dev","start":10.998,"speeds":[{"at":0,"speed":5.5}],
-   "hull":{"length":6.5,"beam":0.47,"paddlers":2},"phase":0.6},
-  {"lane":4,"name":"Eli, who stops paddling","start":9.03,
-   "speeds":[{"at":0,"speed":4.5},{"at":2,"speed":4.5},{"at":3,"speed":2.8}],
-   "rhythm":[{"at":1.9,"strokes_per_minute":110},{"at":2.2,"strokes_per_minute":0}],
-   "hull":{"length":4.9,"beam":0.55,"nose":"raked"},"phase":0.1},
-  {"lane":5,"name":"Fen, in a playboat","start":4.5,"speeds":[{"at":0,"speed":2.2}],
-   "rhythm":[{"at":0,"strokes_per_minute":90}],
-   "hull":{"length":1.9,"beam":0.66,"height":0.3,"nose":"round"},"phase":0.55}]}
-  `
-
-const doubles = `
-  {"title":"K2 sprint, seed 2","camera":{"column_ms":1.0,"seconds":8.0,"distance":40.0,"height":8.0,"rows":800},"lane_width":3.0,"boats":[
-  {"lane":1,"name":"Sol and Kofi","start":14.138,
-   "speeds":[{"at":0.0,"speed":5.283},{"at":2.752,"speed":4.992},{"at":3.822,"speed":4.942}],
-   "hull":{"length":6.5,"beam":0.47,"height":0.24,"nose":"plumb","paddlers":2},
-   "rhythm":[{"at":0.0,"strokes_per_minute":118},{"at":2.752,"strokes_per_minute":119}],
-   "phase":0.598},
-  {"lane":2,"name":"Jun and Dev","start":10.997,
-   "speeds":[{"at":0.0,"speed":5.475},{"at":2.114,"speed":4.929},{"at":3.27,"speed":2.957}],
-   "hull":{"length":6.5,"beam":0.47,"height":0.24,"nose":"raked","paddlers":2},
-   "rhythm":[{"at":0.0,"strokes_per_minute":134},{"at":2.114,"strokes_per_minute":133},{"at":3.27,"strokes_per_minute":0}],
-   "phase":0.996},
-  {"lane":3,"name":"Eli and Ravi","start":14.138,
-   "speeds":[{"at":0.0,"speed":5.231},{"at":2.748,"speed":5.059},{"at":3.545,"speed":3.338}],
-   "hull":{"length":6.5,"beam":0.47,"height":0.24,"nose":"plumb","paddlers":2},
-   "rhythm":[{"at":0.0,"strokes_per_minute":132},{"at":2.748,"strokes_per_minute":108},{"at":3.545,"strokes_per_minute":0}],
-   "phase":0.384},
-  {"lane":4,"name":"Bo and Mika","start":11.486,
-   "speeds":[{"at":0.0,"speed":5.21},{"at":2.117,"speed":5.642},{"at":3.1,"speed":5.811}],
-   "hull":{"length":6.5,"beam":0.47,"height":0.24,"nose":"plumb","paddlers":2},
-   "rhythm":[{"at":0.0,"strokes_per_minute":134},{"at":2.117,"strokes_per_minute":132}],
-   "phase":0.683}]}
-  `
-
-const sea_kayaks = `
-  {"title":"Sea kayak race, seed 1","camera":{"column_ms":2.0,"seconds":8.0,"distance":40.0,"height":7.0,"rows":800},"lane_width":3.0,"boats":[
-  {"lane":1,"name":"Hana","start":5.996,
-   "speeds":[{"at":0.0,"speed":3.006},{"at":1.998,"speed":2.997},{"at":3.126,"speed":3.086}],
-   "hull":{"length":5.0,"beam":0.56,"height":0.28,"nose":"raked","paddlers":1},
-   "rhythm":[{"at":0.0,"strokes_per_minute":74},{"at":1.998,"strokes_per_minute":86}],
-   "phase":0.816},
-  {"lane":2,"name":"Ines","start":8.5,
-   "speeds":[{"at":0.0,"speed":2.841},{"at":2.832,"speed":3.162},{"at":3.881,"speed":2.245}],
-   "hull":{"length":5.0,"beam":0.56,"height":0.28,"nose":"raked","paddlers":1},
-   "rhythm":[{"at":0.0,"strokes_per_minute":67},{"at":2.832,"strokes_per_minute":87},{"at":3.881,"strokes_per_minute":0}],
-   "phase":0.292},
-  {"lane":3,"name":"Sol","start":5.927,
-   "speeds":[{"at":0.0,"speed":3.12},{"at":2.002,"speed":2.802},{"at":2.852,"speed":2.633}],
-   "hull":{"length":5.0,"beam":0.56,"height":0.28,"nose":"raked","paddlers":1},
-   "rhythm":[{"at":0.0,"strokes_per_minute":82},{"at":2.002,"strokes_per_minute":66}],
-   "phase":0.999},
-  {"lane":4,"name":"Fen","start":8.133,
-   "speeds":[{"at":0.0,"speed":2.829},{"at":2.928,"speed":2.727},{"at":3.898,"speed":2.617}],
-   "hull":{"length":5.0,"beam":0.56,"height":0.28,"nose":"raked","paddlers":1},
-   "rhythm":[{"at":0.0,"strokes_per_minute":91},{"at":2.928,"strokes_per_minute":74}],
-   "phase":0.14}]}
-  `
-
-const stops_short = `
-  {"title":"Heat 4","camera":{"column_ms":5,"seconds":3,"height":0.5},"boats":[
-  {"lane":1,"start":2,"speeds":[{"at":0,"speed":4},{"at":0.5,"speed":4},{"at":1.5,"speed":0}],
-   "hull":{"height":0.5}},
-  {"lane":2,"start":4.01,
-   "speeds":[{"at":0,"speed":4},{"at":0.5,"speed":4},{"at":1.5,"speed":0}]}]}
-  `
-
-const stops_over = `
-  {"title":"Heat 4","camera":{"column_ms":5,"seconds":3,"height":0.5},"boats":[
-  {"lane":1,"start":2,"speeds":[{"at":0,"speed":4},{"at":0.5,"speed":4},{"at":1.5,"speed":0}],
-   "hull":{"height":0.5}},
-  {"lane":2,"start":3.99,
-   "speeds":[{"at":0,"speed":4},{"at":0.5,"speed":4},{"at":1.5,"speed":0}]}]}
-  `
-
-const cover_goes_by = `
-  {"title":"The cover goes by","camera":{"column_ms":5,"seconds":3,"height":0.5},"boats":[
-  {"lane":1,"start":2,"speeds":[{"at":0,"speed":5}],"hull":{"height":0.5}},
-  {"lane":2,"start":4.01,
-   "speeds":[{"at":0,"speed":4},{"at":0.5,"speed":4},{"at":1.5,"speed":0}]}]}
-  `
-
 test "sheets are marked in the order given, with the reason for each wrong call" with scenarios {
   with_tool(() => {
-    write_file("key/1.json", heat_1)
+    write_file("key/1.json", race_files.tie_for_first)
     write_file(
       "dee.txt",
       "Exercise 1\r\n\r\nLane 5:   4TH \r\nlane 3: =1st\r\nlane 2: =3\r\nlane 1: 1\r\n",
@@ -293,7 +189,7 @@ test "sheets are marked in the order given, with the reason for each wrong call"
 
 test "a paddle's lead is named, and a lone hidden bow's true place scores" with scenarios {
   with_tool(() => {
-    write_file("key/1.json", club_final)
+    write_file("key/1.json", race_files.club_final)
     write_file(
       "ann.txt",
       "exercise 1\nlane 1: =2nd\nlane 2: 5th\nlane 3: =2nd\nlane 4: 4th\nlane 5: 1st\n",
@@ -317,8 +213,8 @@ test "a paddle's lead is named, and a lone hidden bow's true place scores" with 
 
 test "a true guess doesn't score where another boat could have arrived" with scenarios {
   with_tool(() => {
-    write_file("key/1.json", doubles)
-    write_file("key/2.json", sea_kayaks)
+    write_file("key/1.json", race_files.hidden_with_a_rival)
+    write_file("key/2.json", race_files.hidden_apart)
     write_file(
       "ann.txt",
       "exercise 2\nlane 1: 1\nlane 2: 3\nlane 3: 2\nlane 4: 4\nexercise 1\nlane 4: 2\nlane 3: 3\nlane 2: 1\nlane 1: 4\n",
@@ -341,9 +237,9 @@ test "a true guess doesn't score where another boat could have arrived" with sce
 
 test "a DNF is marked by what the picture shows" with scenarios {
   with_tool(() => {
-    write_file("key/1.json", stops_short)
-    write_file("key/2.json", stops_over)
-    write_file("key/3.json", cover_goes_by)
+    write_file("key/1.json", race_files.stops_short())
+    write_file("key/2.json", race_files.stops_over())
+    write_file("key/3.json", race_files.cover_goes_by())
     write_file(
       "ann.txt",
       "exercise 1\nlane 1: ?\nlane 2: DNF\nexercise 2\nlane 1: 1\nlane 2: 2\nexercise 3\nlane 1: 1\nlane 2: dnf\n",
@@ -373,7 +269,7 @@ fn refusal(message: Str) -> CommandResult {
 
 test "a lane that isn't in the race is refused, with no marks printed" with scenarios {
   with_tool(() => {
-    write_file("key/1.json", heat_1)
+    write_file("key/1.json", race_files.tie_for_first)
     write_file("bob.txt", "exercise 1\nlane 1: 1\n")
     write_file("ann.txt", "exercise 1\nlane 1: 1\n\nlane 4: 2\n")
     expect run_command("mark key bob.txt ann.txt") == refusal("ann.txt:4: exercise 1 has no lane 4")
@@ -426,20 +322,6 @@ test "a key ends at a missing race, and not at one that can't be read" with scen
   })
 }
 
-const heat_2 = `
-  {"title":"Heat 2","camera":{"column_ms":2,"rows":400},"boats":[
-  {"lane":1,"start":2.008,"speeds":[{"at":0,"speed":4}],"name":"Ada"},
-  {"lane":2,"start":2,"speeds":[{"at":0,"speed":4}],"name":"Bo"},
-  {"lane":4,"start":2.008,"speeds":[{"at":0,"speed":4}],"name":"Cleo"},
-  {"lane":5,"start":2.016,"speeds":[{"at":0,"speed":4}],"name":"Dev"}]}
-  `
-
-const on_the_line = `
-  {"title":"On the line","camera":{"column_ms":5,"seconds":0.05,"rows":300},"boats":[
-  {"lane":1,"start":0.04,"speeds":[{"at":0,"speed":4}]},
-  {"lane":2,"start":0.02,"speeds":[{"at":0,"speed":4}]}]}
-  `
-
 fn close_ups_in(path: Str) -> Int? { read_file(path)?.count("class='close-up'") }
 
 test "a zoom adds close-ups, and changes neither the answer nor what's printed" with scenarios {
@@ -464,8 +346,8 @@ test "a zoom adds close-ups, and changes neither the answer nor what's printed" 
     ),
   )
   with_tool(() => {
-    write_file("heat.json", heat_2)
-    write_file("short.json", on_the_line)
+    write_file("heat.json", race_files.tie_for_second)
+    write_file("short.json", race_files.on_the_line)
     expect run_command("{command} --zoom {zoom} -o near") == CommandResult { stdout: order }
     expect run_command("{command} -o far") == CommandResult { stdout: order }
     expect close_ups_in("near/practice.svg") == boats and close_ups_in("far/practice.svg") == 0
@@ -541,17 +423,9 @@ test "only the commands that draw take a zoom, and their help shows it" with sce
   })
 }
 
-// Lane 1 hides the tip of lane 2's bow, but not the deck just behind it.
-const tip_hidden = `
-  {"camera":{"height":1,"column_ms":10},"boats":[
-  {"lane":1,"start":3.5,"speeds":[{"at":0,"speed":5}],"hull":{"height":0.26}},
-  {"lane":2,"start":5.001,"speeds":[{"at":0,"speed":5}],"hull":{"height":0.3,"nose":"round"}},
-  {"lane":3,"start":5,"speeds":[{"at":0,"speed":5}],"hull":{"height":0.4}}]}
-  `
-
 test "a bow whose tip is covered is hidden, though the deck behind the tip shows" with scenarios {
   with_tool(() => {
-    write_file("race.json", tip_hidden)
+    write_file("race.json", race_files.tip_hidden)
     order = """
       Photo finish
       1st    lane 1    0.700 s
@@ -569,7 +443,7 @@ test "a bow whose tip is covered is hidden, though the deck behind the tip shows
 
 test "two races with one practice page give the same calls the same score" with scenarios {
   lane_6 = `{"lane":6,"start":5.6,"speeds":[{"at":0,"speed":5}],"hull":{"height":0.5}}`
-  just_behind = tip_hidden.replace("}}]}", "}},{lane_6}]}")
+  just_behind = race_files.tip_hidden.replace("}}]}", "}},{lane_6}]}")
   level = just_behind.replace(
     `"start":5.001,"speeds":[{"at":0,"speed":5}]`,
     `"start":5,"speeds":[{"at":1,"speed":5},{"at":1.005,"speed":4.8},{"at":1.01,"speed":5}]`,
@@ -602,38 +476,18 @@ test "two races with one practice page give the same calls the same score" with 
   })
 }
 
-// A box around its blade reaches the line at 0.897 s, and the blade's edge at 0.929 s.
-const resting_paddle = `
-  {"boats":[{"lane":1,"start":2,"speeds":[{"at":0,"speed":2}],"hull":{"length":1.5,"height":0.15},
-   "phase":0.21,"rhythm":[{"at":0,"strokes_per_minute":0}]}]}
-  `
-
 test "a paddle is timed from when the photo shows it" with scenarios {
   with_tool(() => {
-    write_file("race.json", resting_paddle)
+    write_file("race.json", race_files.resting_paddle)
     expect run_command("draw race.json --out heat") == CommandResult {
       stdout: "Photo finish\n1st    lane 1    1.000 s\n       Its paddle reached the line at 0.930 s, which doesn't count.\n",
     }
   })
 }
 
-const near_miss = `
-  {"title":"Playboat dash","camera":{"column_ms":2.0,"seconds":8.0,"distance":40.0,"height":9.0,"rows":800},"lane_width":3.0,"boats":[
-  {"lane":2,"name":"Pia","start":4.616,
-   "speeds":[{"at":0.0,"speed":1.974},{"at":2.178,"speed":2.265},{"at":3.073,"speed":2.038}],
-   "hull":{"length":1.9,"beam":0.66,"height":0.3,"nose":"round","paddlers":1},
-   "rhythm":[{"at":0.0,"strokes_per_minute":85},{"at":2.178,"strokes_per_minute":87}],
-   "phase":0.649},
-  {"lane":6,"name":"Cleo","start":4.474,
-   "speeds":[{"at":0.0,"speed":2.104},{"at":2.176,"speed":2.009},{"at":3.277,"speed":1.506}],
-   "hull":{"length":1.9,"beam":0.66,"height":0.3,"nose":"round","paddlers":1},
-   "rhythm":[{"at":0.0,"strokes_per_minute":97},{"at":2.176,"strokes_per_minute":87},{"at":3.277,"strokes_per_minute":0}],
-   "phase":0.632}]}
-  `
-
 test "a paddle that doesn't show before its bow gets no remark, and no blame" with scenarios {
   with_tool(() => {
-    write_file("key/1.json", near_miss)
+    write_file("key/1.json", race_files.unseen_paddle)
     expect run_command("draw key/1.json --out heat") == CommandResult {
       stdout: "Playboat dash\n1st    lane 6    2.176 s  Cleo\n2nd    lane 2    2.178 s  Pia\n",
     }
@@ -650,42 +504,9 @@ test "a paddle that doesn't show before its bow gets no remark, and no blame" wi
   })
 }
 
-// Exercise 1 of `set 109 --boats 9`. Each HULL is a sea kayak's.
-const nine_boats = `
-  {"title":"Exercise 1","camera":{"column_ms":2.0,"seconds":8.0,"distance":40.0,"height":6.0,"rows":800},"lane_width":3.0,"boats":[
-  {"lane":1,"name":"Ines","start":6.262,"phase":0.605,HULL,
-   "speeds":[{"at":0.0,"speed":3.03},{"at":1.992,"speed":3.258},{"at":2.943,"speed":1.987}],
-   "rhythm":[{"at":0.0,"strokes_per_minute":88},{"at":1.992,"strokes_per_minute":67},{"at":2.943,"strokes_per_minute":0}]},
-  {"lane":2,"name":"Jun","start":9.346,"phase":0.623,HULL,
-   "speeds":[{"at":0.0,"speed":3.108},{"at":3.158,"speed":2.811},{"at":4.159,"speed":2.923}],
-   "rhythm":[{"at":0.0,"strokes_per_minute":75},{"at":3.158,"strokes_per_minute":68}]},
-  {"lane":3,"name":"Noor","start":8.963,"phase":0.312,HULL,
-   "speeds":[{"at":0.0,"speed":2.931},{"at":3.16,"speed":2.742},{"at":4.226,"speed":2.632}],
-   "rhythm":[{"at":0.0,"strokes_per_minute":88},{"at":3.16,"strokes_per_minute":81}]},
-  {"lane":4,"name":"Dev","start":5.797,"phase":0.537,HULL,
-   "speeds":[{"at":0.0,"speed":2.754},{"at":1.988,"speed":3.078},{"at":2.958,"speed":3.078}],
-   "rhythm":[{"at":0.0,"strokes_per_minute":69},{"at":1.988,"strokes_per_minute":90}]},
-  {"lane":5,"name":"Kofi","start":8.518,"phase":0.662,HULL,
-   "speeds":[{"at":0.0,"speed":2.97},{"at":2.938,"speed":2.829},{"at":3.947,"speed":1.952}],
-   "rhythm":[{"at":0.0,"strokes_per_minute":88},{"at":2.938,"strokes_per_minute":70},{"at":3.947,"strokes_per_minute":0}]},
-  {"lane":6,"name":"Bo","start":9.182,"phase":0.923,HULL,
-   "speeds":[{"at":0.0,"speed":2.94},{"at":3.038,"speed":3.105},{"at":4.061,"speed":2.98}],
-   "rhythm":[{"at":0.0,"strokes_per_minute":92},{"at":3.038,"strokes_per_minute":67}]},
-  {"lane":7,"name":"Ada","start":5.982,"phase":0.159,HULL,
-   "speeds":[{"at":0.0,"speed":2.865},{"at":2.0,"speed":3.117},{"at":3.155,"speed":2.929}],
-   "rhythm":[{"at":0.0,"strokes_per_minute":65},{"at":2.0,"strokes_per_minute":81}]},
-  {"lane":8,"name":"Pia","start":6.548,"phase":0.158,HULL,
-   "speeds":[{"at":0.0,"speed":3.21},{"at":2.098,"speed":3.033},{"at":3.032,"speed":2.972}],
-   "rhythm":[{"at":0.0,"strokes_per_minute":91},{"at":2.098,"strokes_per_minute":92}]},
-  {"lane":9,"name":"Oskar","start":8.305,"phase":0.92,HULL,
-   "speeds":[{"at":0.0,"speed":2.823},{"at":2.936,"speed":2.835},{"at":3.801,"speed":2.154}],
-   "rhythm":[{"at":0.0,"strokes_per_minute":88},{"at":2.936,"strokes_per_minute":68},{"at":3.801,"strokes_per_minute":0}]}]}
-  `
-
 test "a tag is kept off the raked bow in the next lane" with scenarios {
-  hull = `"hull":{"length":5.0,"beam":0.56,"height":0.28,"nose":"raked","paddlers":1}`
   with_tool(() => {
-    write_file("race.json", nine_boats.replace("HULL", hull))
+    write_file("race.json", race_files.tag_near_a_bow)
     order = """
       Exercise 1
       1st    lane 4    1.988 s  Dev
