@@ -1,3 +1,5 @@
+part commands/mark
+
 import cli
 import io
 import system
@@ -175,44 +177,6 @@ fn set(seed: Int, class: Class) {
   save_set(class.out.path(), course.races(seed, class.races, class.boats), class.zoom) catch e {
     fail if e.reason is :not_empty { Failure.refused("{e}") } else { Failure.not_saved("{e}") }
   }
-}
-
-// Returns the answers to 1.json, 2.json and so on, until one is missing.
-fn read_key(folder: cli.File) -> List<Verdict> {
-  var key = List<Verdict>()
-  loop {
-    name = "{key.size + 1}.json"
-    file: Path = "{folder.path()}/{name}"
-
-    // A broken link exists, so it's refused and doesn't cut the key short.
-    is_there = io.exists(file) catch e { fail Failure.refused("{e}") }
-    if not is_there and not key.is_empty() { return key }
-
-    source = io.read(file) catch e { fail Failure.refused("{e}") }
-    path = "{folder.text().trim_suffix("/")}/{name}"
-    heat = race.parse(source) catch e { fail Failure.refused("{path}: {e}") }
-    key.push(judge(heat) catch e { fail Failure.refused("{path}: {e.message()}") })
-  }
-}
-
-fn read_paper(file: cli.File, lanes: [List<Lane>]) -> Paper {
-  source = io.read(file.path()) catch e { fail Failure.refused("{e}") }
-  sheet = calls.read_sheet(source, lanes) catch line {
-    fail Failure.refused("{file.text()}:{line.number}: {line.problem.message()}")
-  }
-
-  Paper { name: file.text(), calls: sheet }
-}
-
-fn mark(folder: cli.File, files: [cli.File]) {
-  // It writes nothing, and prints no marks if anything is refused.
-  claim never uses files except [files.read]
-  claim never uses Stdout except [print]
-  claim if fails :refused(_) { print never called }
-
-  key = read_key(folder)
-  lanes = key.map(marking.lanes)
-  print(scores.report(key, files.map(file => read_paper(file, lanes))))
 }
 
 fn print(text: Str) {
