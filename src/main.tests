@@ -1,8 +1,7 @@
-// These tests run the real main on a simulated machine.
-import io
-import system { FakeDisk }
+// These tests run the real main on a simulated machine. Those of draw, set and mark are beside
+// their code in commands/, and use the helpers here.
 import server/scenarios { CommandResult, read_file, run_command, write_file }
-import ./commands/race_files { brief_duel, duel }
+import ./commands/race_files { duel }
 
 fn with_tool(scene: fn()) {
   scenarios.run(main, autostart: false, files: [("duel.json", duel)], scene)
@@ -12,81 +11,9 @@ fn refusal(message: Str) -> CommandResult {
   CommandResult { exit_code: 2, stderr: "photofinish: {message}\n" }
 }
 
-test "a race is drawn" with scenarios {
-  with_tool(() => {
-    expect run_command("draw duel.json -o heat") == CommandResult {
-      stdout: "Duel\n1st    lane 2    0.998 s  Bo\n2nd    lane 1    1.000 s  Ada\n",
-    }
+fn close_ups_in(path: Str) -> Int? { read_file(path)?.count("class='close-up'") }
 
-    expect run_command("draw duel.json -o heat --quiet") == CommandResult {}
-    expect read_file("heat/practice.svg") is some(page) and page.contains("Practice:</tspan> Duel")
-    expect read_file("heat/answer.svg") is some(page) and page.contains("Answer:</tspan> Duel")
-  })
-}
-
-test "a bad race file is refused, with the place of the mistake" with scenarios {
-  with_tool(() => {
-    write_file("bad.json", duel.replace(`"lane":2`, `"lane":0`))
-    expect run_command("draw bad.json -o heat") == refusal(`"boats[1].lane": must be 1 to 20`)
-    expect run_command("draw x -o heat") == refusal(`"x": no such file or folder`)
-  })
-}
-
-test "a command that's refused saves nothing" with scenarios {
-  options = each("--boats 2", "--boats 10", "--lesson luck")
-  with_tool(() => {
-    result = run_command("close 7 {options} -o heat")
-    expect result.exit_code == 2 and result.stdout == ""
-    expect read_file("heat/practice.svg") is none
-  })
-}
-
-test "a folder that can't be made is reported" with scenarios {
-  with_tool(() => {
-    result = run_command("draw duel.json -o duel.json/heat")
-    expect result.exit_code == 3 and result.stderr.contains("duel.json")
-  })
-}
-
-test "a race that can't be pictured is refused, and nothing is saved" with scenarios {
-  (from, to, message) = each(
-    (`"seconds":3`, `"seconds":0.5`, "no bow reaches the line while the camera runs"),
-    (
-      `"column_ms":2,"seconds":3},"boats":[`,
-      `"column_ms":0.1},"boats":[{"lane":3,"start":15,"speeds":[{"at":0,"speed":5}]},`,
-      "the picture would be 30571 columns wide, and the most is 30000: raise the camera's column_ms, or lower its seconds",
-    ),
-    (
-      `"lane":2`,
-      `"lane":20`,
-      "the bow in lane 20 is smaller than a pixel: give the camera more rows, or more distance",
-    ),
-  )
-  with_tool(() => {
-    write_file("bad.json", duel.replace(from, to).replace(`"rows"`, `"distance":2,"rows"`))
-    expect run_command("draw bad.json -o heat") == refusal(message)
-    expect read_file("heat/practice.svg") is none
-  })
-}
-
-test "a power cut never leaves one race's answer beside another's picture"
-    with Fs, Disk, FileInfo, FileControl = FakeDisk.new() {
-  save("heat", "old", "old")
-  Disk.power_loss_after = each(0..20)
-  save("heat", "new", "new") catch io.Error(_) {}
-  Disk.restart(each(0..10))
-  if io.exists("heat/answer.svg") {
-    expect io.read("heat/answer.svg") == io.read("heat/practice.svg")
-  }
-}
-
-test "two runs into one folder never leave one's answer beside the other's picture" with scenarios {
-  with_tool(() => {
-    write_file("a.json", brief_duel)
-    write_file("b.json", brief_duel.replace("4.99", "5.2"))
-    scenarios.check_concurrent("draw a.json -o heat", "draw b.json -o heat")
-  })
-}
+// close and invent.
 
 test "a seed's race can be printed, and drawing that file gives the same pictures" with scenarios {
   with_tool(() => {
@@ -100,153 +27,16 @@ test "a seed's race can be printed, and drawing that file gives the same picture
   })
 }
 
-test "a set has a handout and a key, and drawing the key's race gives the same pages"
-    with scenarios {
+test "a close race that's refused saves nothing" with scenarios {
+  options = each("--boats 2", "--boats 10", "--lesson luck")
   with_tool(() => {
-    expect run_command("set 7 --races 1 --boats 3 -o course") == CommandResult {}
-    expect read_file("course/handout/calls.txt") == "exercise 1\nlane 1:\nlane 2:\nlane 3:\n"
-    expect run_command("draw course/key/1.json -o heat").stdout.starts_with("Exercise 1\n")
-    expect read_file("course/handout/1.svg") == read_file("heat/practice.svg")
-    expect read_file("course/key/1.svg") == read_file("heat/answer.svg")
-  })
-}
-
-test "a set that's refused saves nothing" with scenarios {
-  options = each("--races 0", "--races 41", "--boats 2", "--boats 10", "--lesson tie")
-  with_tool(() => {
-    result = run_command("set 7 {options} -o course")
+    result = run_command("close 7 {options} -o heat")
     expect result.exit_code == 2 and result.stdout == ""
-    expect read_file("course/key/1.json") is none
+    expect read_file("heat/practice.svg") is none
   })
 }
 
-test "a folder that isn't empty is refused, untouched" with scenarios {
-  name = each("notes.txt", ".hidden", "key/1.json")
-  with_tool(() => {
-    write_file("course/{name}", "mine")
-    expect run_command("set 7 -o course") == refusal(`"course": the folder isn't empty`)
-    expect read_file("course/{name}") == "mine" and read_file("course/handout/1.svg") is none
-  })
-}
-
-test "a set that can't be saved is reported" with scenarios {
-  with_tool(() => {
-    result = run_command("set 7 -o duel.json/course")
-    expect result.exit_code == 3 and result.stderr.contains("duel.json")
-  })
-}
-
-// A seeded race takes too long to draw at every step of a save.
-fn brief_race(title: race.Label) -> Race { Race { ..race.parse(brief_duel), title } }
-
-test "a power cut never leaves a blank sheet in a set that isn't whole"
-    with Fs, Disk, FileInfo, FileControl = FakeDisk.new() {
-  Disk.power_loss_after = each(0..50)
-  save_set("course", [brief_race("A")], none) catch _ {}
-  Disk.restart(each(0..3))
-  if io.exists("course/handout/calls.txt") {
-    expect io.exists("course/key/1.json") and io.exists("course/key/1.svg")
-    expect io.exists("course/handout/1.svg")
-  }
-}
-
-fn save_brief_set() -> u8 {
-  [title] = Env.args() else panic("the test gives a title")
-  save_set("course", [brief_race(title.text())], none) catch _ { return 2 }
-  0
-}
-
-test "two sets into one folder never mix" with scenarios {
-  scenarios.run(save_brief_set, autostart: false, () => scenarios.check_concurrent("A", "B"))
-}
-
-test "a set isn't replaced by another, and its blank sheet scores nothing" with scenarios {
-  with_tool(() => {
-    expect run_command("set 7 --races 4 --boats 3 -o course") == CommandResult {}
-    expect run_command("set 8 --races 2 -o course") == refusal(`"course": the folder isn't empty`)
-    expect run_command("mark course/key course/handout/calls.txt") == CommandResult {
-      stdout: "course/handout/calls.txt: 0 of 12\nMistakes: 12 blank, 0 guess, 0 doubt, 0 paddle, 0 tie, 0 order\n",
-    }
-  })
-}
-
-fn close_ups_in(path: Str) -> Int? { read_file(path)?.count("class='close-up'") }
-
-test "a zoom adds close-ups, and changes neither the answer nor what's printed" with scenarios {
-  heat_2_order = """
-    Heat 2
-    1st    lane 2    0.500 s  Bo
-    =2nd   lane 1    0.502 s  Ada
-           Tied with lane 4, in the same column.
-    =2nd   lane 4    0.502 s  Cleo
-           Tied with lane 1, in the same column.
-    4th    lane 5    0.504 s  Dev
-
-    """
-  (command, zoom, boats, order) = each(
-    ("draw heat.json", 4, 4, heat_2_order),
-    ("draw short.json", 2, 2, "On the line\n1st    lane 2    0.005 s\n2nd    lane 1    0.010 s\n"),
-    (
-      "close 7 --lesson margin --boats 3",
-      3,
-      3,
-      "K1 sprint, seed 7\n1st    lane 1    2.067 s  Fen\n2nd    lane 2    2.070 s  Dev\n3rd    lane 3    2.085 s  Ada\n",
-    ),
-  )
-  with_tool(() => {
-    write_file("heat.json", race_files.tie_for_second)
-    write_file("short.json", race_files.on_the_line)
-    expect run_command("{command} --zoom {zoom} -o near") == CommandResult { stdout: order }
-    expect run_command("{command} -o far") == CommandResult { stdout: order }
-    expect close_ups_in("near/practice.svg") == boats and close_ups_in("far/practice.svg") == 0
-    expect read_file("near/answer.svg") == read_file("far/answer.svg")
-  })
-}
-
-test "a full course is drawn at the largest zoom" with scenarios {
-  var boats = List<Text>(), order = "Full course\n"
-  for lane in 1..=20 {
-    boats.push(
-      "\{\"lane\":{lane},\"start\":2.{(40 - 2 * lane).zero_pad(2)},\"speeds\":[\{\"at\":0,\"speed\":4}]}"
-    )
-  }
-
-  for place in 1..=20 {
-    order.add(
-      "{wording.ordinal(place).pad_end(7)}lane {"{21 - place}".pad_end(5)}0.{495 + 5 * place} s\n"
-    )
-  }
-
-  camera = `{"column_ms":5,"distance":100,"height":40,"rows":1000}`
-  with_tool(() => {
-    write_file(
-      "full.json",
-      "\{\"title\":\"Full course\",\"camera\":{camera},\"boats\":[{boats.join(",")}]}",
-    )
-    expect run_command("draw full.json --zoom 8 -o full") == CommandResult { stdout: order }
-    expect close_ups_in("full/practice.svg") == 20
-  })
-}
-
-test "a set's handout gets the close-ups that draw gives, and is marked as before" with scenarios {
-  with_tool(() => {
-    expect run_command("set 7 --races 1 --boats 3 --zoom 5 -o course") == CommandResult {}
-    expect run_command("draw course/key/1.json --zoom 5 -q -o heat") == CommandResult {}
-    expect close_ups_in("course/handout/1.svg") == 3
-    expect read_file("course/handout/1.svg") == read_file("heat/practice.svg")
-    expect read_file("course/key/1.svg") == read_file("heat/answer.svg")
-
-    write_file("ann.txt", "exercise 1\nlane 1: 3\nlane 2: 1\nlane 3: 2\n")
-    marks = """
-      ann.txt: 1 of 3
-        exercise 1, lane 2: 1 should be 2nd (paddle)
-        exercise 1, lane 3: 2 should be 1st (order)
-      Mistakes: 0 blank, 0 guess, 0 doubt, 1 paddle, 0 tie, 1 order
-
-      """
-    expect run_command("mark course/key ann.txt") == CommandResult { stdout: marks }
-  })
-}
+// --zoom, in every command.
 
 test "any other zoom is refused by name, and nothing is saved" with scenarios {
   command = each("draw duel.json", "close 7", "set 7 --races 1 --boats 3")
@@ -268,64 +58,5 @@ test "only the commands that draw take a zoom, and their help shows it" with sce
       result = run_command("{command} --zoom 4")
       expect result.exit_code == 2 and result.stdout == "" and result.stderr.contains("--zoom")
     }
-  })
-}
-
-test "a bow whose tip is covered is hidden, though the deck behind the tip shows" with scenarios {
-  with_tool(() => {
-    write_file("race.json", race_files.tip_hidden)
-    order = """
-      Photo finish
-      1st    lane 1    0.700 s
-      2nd?   lane 3    1.000 s
-             The bow is in view, but can't be put before or after what's hidden in lane 2.
-             The picture alone cannot settle this place.
-      3rd?   lane 2    1.010 s
-             The bow is hidden behind lane 1, and could have arrived from 0.910 s to 1.540 s.
-             The picture alone cannot settle this place.
-
-      """
-    expect run_command("draw race.json --out heat") == CommandResult { stdout: order }
-  })
-}
-
-test "a paddle is timed from when the photo shows it" with scenarios {
-  with_tool(() => {
-    write_file("race.json", race_files.resting_paddle)
-    expect run_command("draw race.json --out heat") == CommandResult {
-      stdout: "Photo finish\n1st    lane 1    1.000 s\n       Its paddle reached the line at 0.930 s, which doesn't count.\n",
-    }
-  })
-}
-
-test "a tag is kept off the raked bow in the next lane" with scenarios {
-  with_tool(() => {
-    write_file("race.json", race_files.tag_near_a_bow)
-    order = """
-      Exercise 1
-      1st    lane 4    1.988 s  Dev
-      2nd    lane 1    1.992 s  Ines
-      3rd    lane 7    2.000 s  Ada
-      4th    lane 8    2.098 s  Pia
-      5th?   lane 9    2.936 s  Oskar
-             The bow is hidden behind lane 8, and could have arrived from 2.894 s to 3.034 s.
-             The picture alone cannot settle this place.
-      6th?   lane 5    2.938 s  Kofi
-             The bow is in view, but can't be put before or after what's hidden in lane 9.
-             The picture alone cannot settle this place.
-      7th    lane 6    3.038 s  Bo
-      8th    lane 2    3.158 s  Jun
-      9th    lane 3    3.160 s  Noor
-
-      """
-    expect run_command("draw race.json --out heat") == CommandResult { stdout: order }
-
-    // Lane 7's tip meets its line at 252 across the page, and 361 down.
-    page = read_file("heat/answer.svg") else panic("it was saved")
-    tag = page.lines().first_where(line => line.contains("rx='4' fill='#ffb3a6'"))
-      else panic("lane 8 has a tag")
-    [left, top, width, height, ..] =
-      tag.split('\'').filter_map(word => word.to_int()) else panic("a tag is a box")
-    expect not (left <= 252 <= left + width and top <= 361 <= top + height)
   })
 }
