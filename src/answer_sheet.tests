@@ -150,16 +150,29 @@ fn tags_on(svg: Str) -> List<Area> {
 }
 
 // A bow's line and its first ten columns, from the top of its slice down to the water.
-fn meeting_of(world: Scene, answer: Verdict, index: Int) -> Area? {
-  column = (try answer.finishes[index]).standing.column
+fn meeting_of(world: Scene, answer: Verdict, index: Int) -> Area {
+  column = answer.finishes[index]?.standing.column else panic("every boat finishes")
   boat = world.kayaks[index]
-  slice = (try boat.hull_slice(column)).bounds()
+  slice = boat.hull_slice(column)?.bounds() else panic("its hull is on the line")
   x = F64(136 + column - answer.film.first)
   Area {
     left: x - 1.0,
     top: 100.0 + world.row_of(boat.lane_center, slice.high.z),
     right: x + 10.0,
     bottom: 100.0 + world.row_of(boat.lane_center, max(slice.low.z, 0.0)),
+  }
+}
+
+// `svg` is the answer page of a race in which every boat finishes.
+pub fn expect_clear_tags(heat: Race, svg: Str) {
+  (world, answer) = (Scene(heat), verdict.judge(heat))
+  bows = List.filled_by(heat.boats.size, index => meeting_of(world, answer, index))
+  tags = tags_on(svg)
+  expect tags.size == heat.boats.size
+  for index, tag in tags {
+    expect 135.0 <= tag.left and tag.right <= F64(number_after(svg, " width='"))
+    expect not bows.any(bow => bow.overlaps(tag))
+    expect not tags[..index].any(other => other.overlaps(tag))
   }
 }
 
@@ -181,13 +194,5 @@ test "every finisher has a tag on the page, which covers no bow and no other tag
     rows: rng.between(200, 400),
   })
 
-  (world, answer, svg) = (Scene(heat), verdict.judge(heat), pages_of(heat).answer)
-  bows = List.filled_by(boats.size, index => meeting_of(world, answer, index) else panic("it's in"))
-  tags = tags_on(svg)
-  expect tags.size == boats.size
-  for index, tag in tags {
-    expect 135.0 <= tag.left and tag.right <= F64(number_after(svg, " width='"))
-    expect not bows.any(bow => bow.overlaps(tag))
-    expect not tags[..index].any(other => other.overlaps(tag))
-  }
+  expect_clear_tags(heat, pages_of(heat).answer)
 }

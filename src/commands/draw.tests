@@ -63,18 +63,13 @@ test "a tag is kept off the raked bow in the next lane" with scenarios {
       """
     expect run_command("draw race.json --out heat") == CommandResult { stdout: order }
 
-    // Lane 7's tip meets its line at 252 across the page, and 361 down.
-    page = read_file("heat/answer.svg") else panic("it was saved")
-    tag = page.lines().first_where(line => line.contains("rx='4' fill='#ffb3a6'"))
-      else panic("lane 8 has a tag")
-    [left, top, width, height, ..] =
-      tag.split('\'').filter_map(word => word.to_int()) else panic("a tag is a box")
-    expect not (left <= 252 <= left + width and top <= 361 <= top + height)
+    svg = read_file("heat/answer.svg") else panic("it was saved")
+    answer_sheet.expect_clear_tags(race.parse(race_files.tag_near_a_bow), svg)
   })
 }
 
 test "a zoom adds close-ups, and changes neither the answer nor what's printed" with scenarios {
-  heat_2_order = """
+  tied_order = """
     Heat 2
     1st    lane 2    0.500 s  Bo
     =2nd   lane 1    0.502 s  Ada
@@ -85,7 +80,7 @@ test "a zoom adds close-ups, and changes neither the answer nor what's printed" 
 
     """
   (command, zoom, boats, order) = each(
-    ("draw heat.json", 4, 4, heat_2_order),
+    ("draw heat.json", 4, 4, tied_order),
     ("draw short.json", 2, 2, "On the line\n1st    lane 2    0.005 s\n2nd    lane 1    0.010 s\n"),
     (
       "close 7 --lesson margin --boats 3",
