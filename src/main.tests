@@ -15,6 +15,13 @@ fn close_ups_in(path: Str) -> Int? { read_file(path)?.count("class='close-up'") 
 
 // close and invent.
 
+test "invent prints every field of a seed's race" with scenarios {
+  with_tool(() => {
+    expect run_command("invent 7 --boats 3 --lesson tie")
+      == CommandResult { stdout: race_files.invented_tie }
+  })
+}
+
 test "a seed's race can be printed, and drawing that file gives the same pictures" with scenarios {
   with_tool(() => {
     write_file("seven.json", run_command("invent 7 --boats 3 --lesson tie").stdout)
@@ -33,6 +40,14 @@ test "a close race that's refused saves nothing" with scenarios {
     result = run_command("close 7 {options} -o heat")
     expect result.exit_code == 2 and result.stdout == ""
     expect read_file("heat/practice.svg") is none
+  })
+}
+
+test "a close race that can't be saved is reported, and isn't printed" with scenarios {
+  with_tool(() => {
+    write_file("heat", "a file, and not a folder\n")
+    result = run_command("close 7 --out heat/one")
+    expect result.exit_code == 3 and result.stdout == "" and result.stderr.contains("heat")
   })
 }
 

@@ -14,6 +14,54 @@ test "a race is drawn" with scenarios {
   })
 }
 
+test "a race of over a minute is refused until the camera's seconds are raised" with scenarios {
+  with_tool(() => {
+    write_file("race.json", race_files.long_race)
+    expect run_command("draw race.json --out heat")
+      == refusal("no bow reaches the line while the camera runs")
+
+    camera = `"camera":{"seconds":120,"column_ms":0.5},`
+    write_file("race.json", race_files.long_race.replace(`"boats"`, camera + `"boats"`))
+    order = """
+      K1 500 m
+      1st    lane 3  101.9995 s  Bo
+      2nd    lane 1  102.0000 s  Ada
+      3rd    lane 5  102.0005 s  Cleo
+
+      """
+    expect run_command("draw race.json --out heat") == CommandResult { stdout: order }
+  })
+}
+
+test "a bow is timed by the first crossing that a column catches" with scenarios {
+  with_tool(() => {
+    write_file("race.json", race_files.backing_out)
+    order = """
+      Photo finish
+      1st    lane 1    0.980 s
+      2nd    lane 5    1.500 s
+      3rd    lane 3    3.520 s
+
+      """
+    expect run_command("draw race.json --out heat") == CommandResult { stdout: order }
+  })
+}
+
+test "a bow can be hidden by its own paddle" with scenarios {
+  with_tool(() => {
+    write_file("race.json", race_files.behind_own_paddle)
+    order = """
+      Photo finish
+      1st?   lane 1    1.000 s
+             Its paddle reached the line at 0.755 s, which doesn't count.
+             The bow is hidden behind its own paddle, and could have arrived from 0.893 s to 1.046 s.
+             The picture alone cannot settle this place.
+
+      """
+    expect run_command("draw race.json --out heat") == CommandResult { stdout: order }
+  })
+}
+
 test "a bow whose tip is covered is hidden, though the deck behind the tip shows" with scenarios {
   with_tool(() => {
     write_file("race.json", race_files.tip_hidden)
@@ -38,6 +86,25 @@ test "a paddle is timed from when the photo shows it" with scenarios {
     expect run_command("draw race.json --out heat") == CommandResult {
       stdout: "Photo finish\n1st    lane 1    1.000 s\n       Its paddle reached the line at 0.930 s, which doesn't count.\n",
     }
+  })
+}
+
+test "a paddle that's on the line as the picture starts gets no time" with scenarios {
+  with_tool(() => {
+    write_file("race.json", race_files.waiting_paddle)
+    order = """
+      Photo finish
+      =1st   lane 3    2.000 s
+             Tied with lanes 5 and 7, in the same column.
+      =1st   lane 5    2.000 s
+             Tied with lanes 3 and 7, in the same column.
+      =1st   lane 7    2.000 s
+             Tied with lanes 3 and 5, in the same column.
+      4th    lane 1    2.183 s
+             Its paddle is on the line as the picture starts, which doesn't count.
+
+      """
+    expect run_command("draw race.json --out heat") == CommandResult { stdout: order }
   })
 }
 

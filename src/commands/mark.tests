@@ -202,3 +202,20 @@ test "a key ends at a missing race, and not at one that can't be read" with scen
     expect result.exit_code == 2 and result.stdout == "" and result.stderr.contains("key/2.json")
   })
 }
+
+test "a race after a gap in the key isn't judged, and a waiting paddle is still a reason"
+    with scenarios {
+  with_tool(() => {
+    write_file("key/1.json", race_files.waiting_paddle)
+    write_file("key/3.json", race_files.long_race)
+    write_file("ann.txt", "exercise 1\nlane 1: 1st\nlane 3: 2\nlane 5: =1st\nlane 7:\n")
+    marks = """
+      ann.txt: 1 of 4
+        exercise 1, lane 1: 1st should be 4th (paddle)
+        exercise 1, lane 3: 2 should be =1st (tie)
+      Mistakes: 1 blank, 0 guess, 0 doubt, 1 paddle, 1 tie, 0 order
+
+      """
+    expect run_command("mark key ann.txt") == CommandResult { stdout: marks }
+  })
+}

@@ -54,6 +54,41 @@ pub const resting_paddle = `
    "phase":0.21,"rhythm":[{"at":0,"strokes_per_minute":0}]}]}
   `
 
+// It takes 102 s, which is longer than the camera runs by default.
+pub const long_race = `
+  {"title":"K1 500 m","boats":[
+  {"lane":1,"name":"Ada","start":500,"speeds":[{"at":0,"speed":0},{"at":4,"speed":5}]},
+  {"lane":3,"name":"Bo","start":500,"speeds":[{"at":0,"speed":0},{"at":3.999,"speed":5}]},
+  {"lane":5,"name":"Cleo","start":500,"speeds":[{"at":0,"speed":0},{"at":4.001,"speed":5}]}]}
+  `
+
+// Lane 1 crosses and backs out, and lane 3 first touches the line between two columns.
+pub const backing_out = `
+  {"camera":{"column_ms":20,"seconds":6},"boats":[
+  {"lane":1,"start":1.999,
+   "speeds":[{"at":0,"speed":4},{"at":2,"speed":-4},{"at":3,"speed":4}]},
+  {"lane":3,"start":2.02,
+   "speeds":[{"at":0,"speed":4},{"at":2.02,"speed":-4},{"at":3,"speed":4}]},
+  {"lane":5,"start":6,"speeds":[{"at":0,"speed":4}]}]}
+  `
+
+// Seen from high up, its own paddle covers its bow.
+pub const behind_own_paddle = `
+  {"camera":{"height":20,"rows":200,"seconds":2},"boats":[
+  {"lane":1,"start":2,"speeds":[{"at":0,"speed":2}],
+   "hull":{"length":1.5,"nose":"round"},"phase":0.77}]}
+  `
+
+// Three boats tie. Lane 1 comes last, but waits with its paddle over the line from the start.
+pub const waiting_paddle = `
+  {"boats":[
+  {"lane":3,"start":10,"speeds":[{"at":0,"speed":5}]},
+  {"lane":5,"start":9.996,"speeds":[{"at":0,"speed":5}]},
+  {"lane":7,"start":9.998,"speeds":[{"at":0,"speed":5}]},
+  {"lane":1,"start":0.1,"speeds":[{"at":2,"speed":0},{"at":2.5,"speed":3}],
+   "hull":{"length":1.5},"rhythm":[{"at":0,"strokes_per_minute":0}],"phase":0.07}]}
+  `
+
 // Lane 2 stops after 4 m, so `start` decides whether it finishes. The camera is low enough for the
 // boat in lane 1 to hide it.
 fn stops_behind(near: Boat, start: StartDistance) -> Text {
@@ -82,3 +117,6 @@ pub const unseen_paddle: Str = embed "races/unseen-paddle.json"
 
 // The usual place for lane 8's tag is on lane 7's raked bow.
 pub const tag_near_a_bow: Str = embed "races/tag-near-a-bow.json"
+
+// Just what `invent 7 --boats 3 --lesson tie` prints.
+pub const invented_tie: Str = embed "races/invented-tie.json"
