@@ -3,17 +3,17 @@ part commands/draw, commands/set, commands/mark
 import cli
 import io
 import system
-import ./answer_sheet
+import ./answer_page
 import ./calls
 import ./course
 import ./film
 import ./marking
-import ./practice_sheet { Zoom }
+import ./practice_page { Zoom }
 import ./race { Lane, Race }
 import ./scene { Scene }
 import ./scores { Paper }
 import ./seeded
-import ./sheet { Sheet }
+import ./page { Page }
 import ./sight
 import ./strip
 import ./verdict { Verdict }
@@ -72,8 +72,8 @@ fn judge(heat: Race) -> Verdict {
 // Returns the practice picture and the answer.
 fn pages(heat: Race, answer: Verdict, zoom: Zoom?) -> (Text, Text) {
   world = Scene(heat)
-  page = Sheet(heat.title, world, strip.develop(world, answer.film))
-  (practice_sheet.page(page, world, zoom), answer_sheet.page(page, heat, answer))
+  page = Page(heat.title, world, strip.develop(world, answer.film))
+  (practice_page.svg(page, world, zoom), answer_page.svg(page, heat, answer))
 }
 
 pub proof fn a_zoom_leaves_the_answer_alone(heat: Race, answer: Verdict, zoom: Zoom) {

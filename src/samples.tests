@@ -1,10 +1,10 @@
 // The races and pages that several modules' tests share.
-import ./answer_sheet
+import ./answer_page
 import ./film { Film }
-import ./practice_sheet { Zoom }
+import ./practice_page { Zoom }
 import ./race { Boat, Camera, DeckHeight, Hull, Lane, Race, Speed, SpeedPoint, StartDistance }
 import ./scene { Scene }
-import ./sheet { Sheet }
+import ./page { Page }
 import ./strip
 import ./verdict
 
@@ -35,19 +35,19 @@ pub fn pixels_of(heat: Race, column: Int) -> List<u32> {
   List.filled_by(photo.rows, row => photo.pixel(0, row))
 }
 
-pub fn sheet_of(heat: Race, film: Film) -> Sheet {
+pub fn page_of(heat: Race, film: Film) -> Page {
   world = Scene(heat)
-  Sheet(heat.title, world, strip.develop(world, film))
+  Page(heat.title, world, strip.develop(world, film))
 }
 
 pub data Pages { practice: Text, answer: Text }
 
 pub fn pages_of(heat: Race, zoom: Zoom? = none) -> Pages {
   answer = verdict.judge(heat)
-  base = sheet_of(heat, answer.film)
+  page = page_of(heat, answer.film)
   Pages {
-    practice: practice_sheet.page(base, Scene(heat), zoom),
-    answer: answer_sheet.page(base, heat, answer),
+    practice: practice_page.svg(page, Scene(heat), zoom),
+    answer: answer_page.svg(page, heat, answer),
   }
 }
 

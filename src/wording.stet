@@ -1,4 +1,4 @@
-// The answer in words, for the terminal and for the answer sheet.
+// The answer in words, for the terminal and for the answer page.
 import ./race { Camera, Label, Lane, Race }
 import ./scene { Scene }
 import ./sight

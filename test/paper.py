@@ -1,6 +1,6 @@
 #!/usr/bin/env python3
 """Prints the built program's pages from Chromium, with its default settings, and reads the PDFs
-back to check that each page is whole on one sheet."""
+back to check that each page is whole on one piece of paper."""
 import os
 import re
 import shutil
@@ -22,8 +22,8 @@ if not CHROMIUM:
 SANDBOX = ["--no-sandbox"] if os.environ.get("STET_NO_BROWSER_SANDBOX") else []
 
 
-def printed_sheets(path):
-    """Returns the drawing commands of each sheet."""
+def printouts(path):
+    """Returns the drawing commands of each piece of paper."""
     options = ["--headless", *SANDBOX, "--user-data-dir=profile", "--print-to-pdf=printed.pdf"]
     Path("printed.pdf").unlink(missing_ok=True)
     subprocess.run([CHROMIUM, *options, Path(path).resolve()], check=True, capture_output=True, timeout=120)
@@ -34,9 +34,9 @@ def printed_sheets(path):
     ]
 
 
-def first_line(sheet, command):
-    """Returns the numbers of the first such command after the one that sets the sheet's units."""
-    return map(float, re.search(rf"\n([-\d. ]+) {command}\n", sheet)[1].split())
+def first_line(printout, command):
+    """Returns the numbers of the first such command after the one that sets the printout's units."""
+    return map(float, re.search(rf"\n([-\d. ]+) {command}\n", printout)[1].split())
 
 
 def check(path, paper=None):
@@ -48,20 +48,20 @@ def check(path, paper=None):
 
     page = xml.parse(path).getroot()
     width, height = int(page.get("width")), int(page.get("height"))
-    [sheet] = printed_sheets(path)
+    [printout] = printouts(path)
 
-    # A sheet clips to its margins, scales the page, and starts with the page's background.
-    left, top, room_across, room_down = first_line(sheet, "re")
-    across, _, _, down, x, y = first_line(sheet, "cm")
-    assert list(first_line(sheet[sheet.index(" rg\n"):], "re")) == [0, 0, width, height]
+    # A printout clips to its margins, scales the page, and starts with the page's background.
+    left, top, room_across, room_down = first_line(printout, "re")
+    across, _, _, down, x, y = first_line(printout, "cm")
+    assert list(first_line(printout[printout.index(" rg\n"):], "re")) == [0, 0, width, height]
 
     # These are in dots, 300 to an inch, and Chromium rounds to them.
     assert left - 1 <= x and x + across * width <= left + room_across + 1
     assert top - 1 <= y and y + down * height <= top + room_down + 1
 
     # The photo is there, and so is each close-up of it, and every piece of text.
-    assert sheet.count("\nBT\n") >= sum(any(text.itertext()) for text in page.iter(f"{SVG}text"))
-    assert sheet.count(" Do\n") == 1 + len(page.findall(f".//{SVG}use"))
+    assert printout.count("\nBT\n") >= sum(any(text.itertext()) for text in page.iter(f"{SVG}text"))
+    assert printout.count(" Do\n") == 1 + len(page.findall(f".//{SVG}use"))
 
 
 run("set", 7, "--zoom", 4, "--out", "course")

@@ -21,7 +21,7 @@ fn draw(heat: Race, output: Output) {
   // Both pictures are saved, and neither in place of the other.
   claim if succeeds { save returned _ }
   claim before save(_, practice, marked_answer) {
-    practice_sheet.page returned practice and answer_sheet.page returned marked_answer
+    practice_page.svg returned practice and answer_page.svg returned marked_answer
   }
 
   answer = judge(heat)

@@ -9,8 +9,8 @@ test "a race is drawn" with scenarios {
     }
 
     expect run_command("draw duel.json -o heat --quiet") == CommandResult {}
-    expect read_file("heat/practice.svg") is some(page) and page.contains("Practice:</tspan> Duel")
-    expect read_file("heat/answer.svg") is some(page) and page.contains("Answer:</tspan> Duel")
+    expect read_file("heat/practice.svg") is some(svg) and svg.contains("Practice:</tspan> Duel")
+    expect read_file("heat/answer.svg") is some(svg) and svg.contains("Answer:</tspan> Duel")
   })
 }
 
@@ -131,7 +131,7 @@ test "a tag is kept off the raked bow in the next lane" with scenarios {
     expect run_command("draw race.json --out heat") == CommandResult { stdout: order }
 
     svg = read_file("heat/answer.svg") else panic("it was saved")
-    answer_sheet.expect_clear_tags(race.parse(race_files.tag_near_a_bow), svg)
+    answer_page.expect_clear_tags(race.parse(race_files.tag_near_a_bow), svg)
   })
 }
 

@@ -28,7 +28,7 @@ fn save_exercise(folder: Path, number: Int, heat: Race, zoom: Zoom?) {
   claim before io.save(path, contents, _) {
     path == key_file(folder, "{number}.json")
       or path == key_file(folder, "{number}.svg")
-      or practice_sheet.page returned contents
+      or practice_page.svg returned contents
   }
 
   answer = verdict.judge(heat) catch _ { panic("a seeded race has been judged already") }

@@ -76,7 +76,7 @@ fn spread(edit labels: [LaneLabel], bottom: Int) {
   }
 }
 
-pub type Sheet {
+pub type Page {
   title: Label,
   pub readonly camera: race.Camera,
   pub readonly film: Film,
@@ -86,7 +86,7 @@ pub type Sheet {
 
 fn band_height(rows: Int, lanes: Int) -> Int { max(rows, lanes * label_pitch) }
 
-pub fn Sheet.new(title: Label, world: Scene, photo: Strip) -> Sheet {
+pub fn Page.new(title: Label, world: Scene, photo: Strip) -> Page {
   var labels = world.kayaks.map(kayak => {
     row = world.row_of(kayak.lane_center, 0.1).to_int_clamped(0, photo.rows - 1)
     LaneLabel { lane: kayak.lane, row, y: photo_top + row }
@@ -96,14 +96,14 @@ pub fn Sheet.new(title: Label, world: Scene, photo: Strip) -> Sheet {
   spread(edit labels, photo_top + band_height(photo.rows, world.kayaks.size))
 
   file = png.encode(photo.film.width(), photo.rows, (x, row) => photo.pixel(x, row))
-  Sheet { title, camera: world.camera, film: photo.film, labels, photo: codec.base64(file) }
+  Page { title, camera: world.camera, film: photo.film, labels, photo: codec.base64(file) }
 }
 
 // Returns the left-hand edge of a column on the page.
-pub fn Sheet.x(self, column: Int) -> Int { photo_left + column - @film.first }
+pub fn Page.x(self, column: Int) -> Int { photo_left + column - @film.first }
 
 // Returns where the space under the ruler starts.
-pub fn Sheet.bottom(self) -> Int {
+pub fn Page.bottom(self) -> Int {
   photo_top + band_height(@camera.rows, @labels.size) + ruler_height
 }
 
@@ -114,7 +114,7 @@ fn ruler_step(ticks_per_column: Int) -> Int {
     else panic("a column is at most 200 ticks")
 }
 
-fn Sheet.ruler(self) -> Text {
+fn Page.ruler(self) -> Text {
   per_column = track.ticks_per_column(@camera)
   minor = ruler_step(per_column) / 10
   below = photo_top + @camera.rows
@@ -138,7 +138,7 @@ pub fn place_in_box(label: LaneLabel, words: Str) -> Text {
   "<text x='{margin + 22}' y='{label.y + 5}' text-anchor='middle' font-size='12' font-weight='bold'>{words}</text>\n"
 }
 
-fn Sheet.gutter(self) -> Text {
+fn Page.gutter(self) -> Text {
   var svg = """
     <g font-size='12' fill='{faint_ink}' text-anchor='middle'>
     <text x='{margin + 22}' y='{photo_top - 4}'>Place</text>
@@ -159,7 +159,7 @@ fn Sheet.gutter(self) -> Text {
 }
 
 // A judge's hairline, with no script: each column lights up under the pointer, and names its time.
-fn Sheet.hairline(self) -> Text {
+fn Page.hairline(self) -> Text {
   var svg = "<g class='hairline' fill='#fff' fill-opacity='0'>\n"
   for column in @film.first..=@film.last {
     time = track.clock_text(@camera, column)
@@ -171,10 +171,10 @@ fn Sheet.hairline(self) -> Text {
   svg + "</g>\n"
 }
 
-pub fn Sheet.width(self) -> Int { max(@x(@film.last + 1) + 2 * margin, min_width) }
+pub fn Page.width(self) -> Int { max(@x(@film.last + 1) + 2 * margin, min_width) }
 
 // Returns the whole file, with `marks` drawn over the photo. A long heading makes it wider.
-pub fn Sheet.page(self, kind: Str, advice: Str, marks: Str, body_width: Int, height: Int) -> Text {
+pub fn Page.svg(self, kind: Str, advice: Str, marks: Str, body_width: Int, height: Int) -> Text {
   width = max(body_width, 2 * margin + room_for("{kind}: {@title}", heading_size))
   """
     <svg xmlns='http://www.w3.org/2000/svg' width='{width}' height='{height}' viewBox='0 0 {width} {height}' font-family='Helvetica, Arial, sans-serif' font-size='14' fill='{ink}'>

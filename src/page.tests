@@ -1,6 +1,6 @@
-import ./practice_sheet
+import ./practice_page
 import ./race { Camera, Race }
-import ./samples { pages_of, race_of, sheet_of, steady }
+import ./samples { pages_of, race_of, page_of, steady }
 
 test "a title can't add markup" {
   heat = Race { ..race_of([steady(1, 5)]), title: "<script>Tom & Jo</script>" }
@@ -9,14 +9,14 @@ test "a title can't add markup" {
 
 test "the ruler puts a time at the middle of its column" {
   heat = race_of([steady(1, 5)], Camera { column_ms: 2, rows: 100 })
-  page = practice_sheet.page(sheet_of(heat, Film { first: 490, last: 510 }), Scene(heat), none)
-  expect page.contains("<text x='146.5' y='228'>1.00 s</text>")
-  expect page.contains("<path d='M146 100h1v100h-1z'><title>1.000 s</title>")
+  svg = practice_page.svg(page_of(heat, Film { first: 490, last: 510 }), Scene(heat), none)
+  expect svg.contains("<text x='146.5' y='228'>1.00 s</text>")
+  expect svg.contains("<path d='M146 100h1v100h-1z'><title>1.000 s</title>")
 }
 
 test "lane labels never overlap or leave the photo's band" (camera: Camera, lanes: List<Lane>) {
   boats = Set.of(lanes + [1]).map(lane => steady(lane, 5))
-  page = sheet_of(race_of(boats, camera), Film { first: 0, last: 0 })
+  page = page_of(race_of(boats, camera), Film { first: 0, last: 0 })
   for index, label in page.labels {
     expect photo_top < label.y < page.bottom() - ruler_height
     if index > 0 { expect label.y - page.labels[index - 1].y >= label_pitch }

@@ -1,6 +1,9 @@
 // The answer: the same photo with each bow marked, and under it a card for each boat, in order.
 import ./race { Label, Lane, Race }
-import ./sheet { LaneLabel, Sheet, escaped, faint_ink, ink, lane_fill, margin, photo_top }
+import ./page {
+  LaneLabel, Page, escaped, faint_ink, ink, lane_chip, lane_fill, margin, photo_top, place_in_box,
+  room_for,
+}
 import ./verdict { Finish, Verdict }
 import ./wording
 
@@ -13,13 +16,13 @@ const tag_gap = 34
 // A tag stays this far above or below a bow's whole pixels, since its edges show in part of others.
 const spare_rows = 3
 
-// A close-up shows this much of the photo around a bow.
+// A close-up shows this much of the photo around a bow, at this many times its size.
 const close_up_columns = 64
 const close_up_rows = 38
-const zoom = 3
+const close_up_scale = 3
 
-const card_height = close_up_rows * zoom + 16
-const card_text_left = close_up_columns * zoom + 18
+const card_height = close_up_rows * close_up_scale + 16
+const card_text_left = close_up_columns * close_up_scale + 18
 const name_size = 16
 
 fn dashes(finish: Finish) -> Str {
@@ -27,13 +30,13 @@ fn dashes(finish: Finish) -> Str {
 }
 
 // The line fills the last column before the bow, so that the bow just touches it.
-fn timing_line(page: Sheet, finish: Finish) -> Text {
+fn timing_line(page: Page, finish: Finish) -> Text {
   x = F64(page.x(finish.standing.column)) - 0.5
   "<path d='M{x} {photo_top}v{page.camera.rows}' stroke='{lane_fill(finish.lane)}' stroke-opacity='0.8'{dashes(finish)}/>\n"
 }
 
 // Frames the columns in which a hidden bow could have arrived.
-fn hidden_frame(page: Sheet, finish: Finish) -> Text {
+fn hidden_frame(page: Page, finish: Finish) -> Text {
   window = finish.sight.window
   if not window.is_hidden() { return "" }
 
@@ -44,7 +47,7 @@ fn hidden_frame(page: Sheet, finish: Finish) -> Text {
 
 // Whether a tag at this place would be on the front of a bow, or nearer to it than tags are to
 // their own.
-fn crowds(page: Sheet, left: Int, y: Int, finish: Finish) -> Bool {
+fn crowds(page: Page, left: Int, y: Int, finish: Finish) -> Bool {
   bow = page.x(finish.standing.column)
   reach = tag_height / 2 + spare_rows
   bow - tag_gap - tag_width < left < bow + tag_gap
@@ -52,7 +55,7 @@ fn crowds(page: Sheet, left: Int, y: Int, finish: Finish) -> Bool {
 }
 
 // A tag only moves sideways. That keeps it level with its lane's label, and so off the other tags.
-fn tag_left(page: Sheet, finishers: [Finish], finish: Finish, y: Int) -> Int {
+fn tag_left(page: Page, finishers: [Finish], finish: Finish, y: Int) -> Int {
   claim every other in finishers { not crowds(page, result, y, other) }
 
   // It goes in front of the bow, unless there's no room before the photo's edge.
@@ -68,13 +71,13 @@ fn tag_left(page: Sheet, finishers: [Finish], finish: Finish, y: Int) -> Int {
 
 data Tag { finish: Finish, label: LaneLabel, left: Int }
 
-fn Tag.new(page: Sheet, finishers: [Finish], finish: Finish) -> Tag {
+fn Tag.new(page: Page, finishers: [Finish], finish: Finish) -> Tag {
   label =
     page.labels.first_where(label => label.lane == finish.lane) else panic("every lane has one")
   Tag { finish, label, left: tag_left(page, finishers, finish, label.y) }
 }
 
-fn Tag.svg(self, page: Sheet, answer: Verdict) -> Text {
+fn Tag.svg(self, page: Page, answer: Verdict) -> Text {
   place = wording.place(answer, @finish)
   bow = page.x(@finish.standing.column)
   middle = @left + tag_width / 2
@@ -82,14 +85,14 @@ fn Tag.svg(self, page: Sheet, answer: Verdict) -> Text {
     <path d='M{middle} {@label.y}L{bow - 1} {photo_top + @finish.sight.row}' stroke='#fff'{dashes(@finish)}/>
     <rect x='{@left}' y='{@label.y - tag_height / 2}' width='{tag_width}' height='{tag_height}' rx='4' fill='{lane_fill(@finish.lane)}' stroke='{ink}'/>
     <text x='{middle}' y='{@label.y + 5}' text-anchor='middle' font-weight='bold'>{place}</text>
-    {sheet.place_in_box(@label, place)}
+    {place_in_box(@label, place)}
     """
 }
 
-fn close_up(page: Sheet, finish: Finish) -> Text {
+fn close_up(page: Page, finish: Finish) -> Text {
   left = finish.standing.column - page.film.first - close_up_columns / 2
   top = finish.sight.row - close_up_rows / 2
-  (width, height) = (close_up_columns * zoom, close_up_rows * zoom)
+  (width, height) = (close_up_columns * close_up_scale, close_up_rows * close_up_scale)
   """
     <svg width='{width}' height='{height}' viewBox='{left} {top} {close_up_columns} {close_up_rows}'><use href='#photo'/></svg>
     <rect width='{width}' height='{height}' fill='none' stroke='{faint_ink}'/>
@@ -99,7 +102,7 @@ fn close_up(page: Sheet, finish: Finish) -> Text {
 
 data Card { place: Text, lane: Lane, time: Text, name: Label, remarks: List<Text>, close_up: Text }
 
-fn cards(page: Sheet, heat: Race, answer: Verdict) -> List<Card> {
+fn cards(page: Page, heat: Race, answer: Verdict) -> List<Card> {
   claim result.size == answer.in_order().size + answer.dnfs.size
 
   // Each finisher's card, in order, has that boat's own mark, lane, time, name and remarks.
@@ -141,7 +144,7 @@ fn cards(page: Sheet, heat: Race, answer: Verdict) -> List<Card> {
 // The viewer chooses the font, so this allows for a wide one.
 fn Card.width(self) -> Int {
   longest_remark = @remarks.map(remark => remark.size).max() else 0
-  card_text_left + max(230 + sheet.room_for(@name, name_size), 15 * longest_remark / 2) + margin
+  card_text_left + max(230 + room_for(@name, name_size), 15 * longest_remark / 2) + margin
 }
 
 fn Card.svg(self, x: Int, y: Int) -> Text {
@@ -149,7 +152,7 @@ fn Card.svg(self, x: Int, y: Int) -> Text {
     <g transform='translate({x} {y})'>
     {@close_up}
     <text x='{card_text_left}' y='22' font-size='20' font-weight='bold'>{@place}</text>
-    {sheet.lane_chip(@lane, card_text_left + 80, 15)}<text x='{card_text_left + 122}' y='21' font-size='16'>{@time}</text>
+    {lane_chip(@lane, card_text_left + 80, 15)}<text x='{card_text_left + 122}' y='21' font-size='16'>{@time}</text>
     <text x='{card_text_left + 226}' y='21' font-size='{name_size}'>{escaped(@name)}</text>
 
     """
@@ -166,28 +169,28 @@ fn Card.svg(self, x: Int, y: Int) -> Text {
   svg + "</g>\n"
 }
 
-pub fn page(base: Sheet, heat: Race, answer: Verdict) -> Text {
+pub fn svg(page: Page, heat: Race, answer: Verdict) -> Text {
   finishers = answer.in_order()
   var marks = ""
   for finish in finishers {
-    marks.add(timing_line(base, finish) + hidden_frame(base, finish))
+    marks.add(timing_line(page, finish) + hidden_frame(page, finish))
   }
 
-  tags = finishers.map(finish => Tag(base, finishers, finish))
-  for tag in tags { marks.add(tag.svg(base, answer)) }
-  for label in base.labels {
+  tags = finishers.map(finish => Tag(page, finishers, finish))
+  for tag in tags { marks.add(tag.svg(page, answer)) }
+  for label in page.labels {
     if answer.dnfs.first_where(dnf => dnf.lane == label.lane) is some(dnf) {
-      marks.add(sheet.place_in_box(label, wording.dnf_mark(dnf)))
+      marks.add(place_in_box(label, wording.dnf_mark(dnf)))
     }
   }
 
   // The cards go down the page, in two columns if there's room.
-  deck = cards(base, heat, answer)
+  deck = cards(page, heat, answer)
   card_width = deck.map(card => card.width()).max() else panic("a race has a boat")
   tags_right = tags.map(tag => tag.left + tag_width).max() else panic("a race has a finisher")
-  width = max(base.width(), margin + max(card_width, tags_right))
+  width = max(page.width(), margin + max(card_width, tags_right))
   per_column = if margin + 2 * card_width <= width { deck.size.ceil_div(2) } else { deck.size }
-  top = base.bottom() + 34
+  top = page.bottom() + 34
   marks.add(
     "<text x='{margin}' y='{top - 14}' font-size='18' font-weight='bold'>Finishing order</text>\n"
   )
@@ -198,5 +201,5 @@ pub fn page(base: Sheet, heat: Race, answer: Verdict) -> Text {
   }
 
   advice = "A line touches each bow, and is dashed if the bow is hidden. = marks a tie, and ? a place that the picture can't settle."
-  base.page("Answer", advice, marks, width, top + per_column * card_height + margin / 2)
+  page.svg("Answer", advice, marks, width, top + per_column * card_height + margin / 2)
 }

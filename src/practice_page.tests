@@ -1,14 +1,14 @@
 import ./film { Film }
 import ./race { Camera }
-import ./samples { pages_of, race_of, sheet_of, steady, without_photo }
+import ./samples { pages_of, race_of, page_of, steady, without_photo }
 
 const coarse_camera = Camera { column_ms: 10, rows: 200, seconds: 3 }
 
 test "a close-up has a tick at the middle of each column, and the photo's time for every tenth" {
   heat = race_of([steady(1, 5)], Camera { column_ms: 2, rows: 100 })
-  base = sheet_of(heat, Film { first: 493, last: 510 })
+  page = page_of(heat, Film { first: 493, last: 510 })
   part = Crop { lane: 1, columns: Film { first: 499, last: 501 }, top: 7, rows: 40 }
-  svg = close_up(base, part, 3, 0, 0)
+  svg = close_up(page, part, 3, 0, 0)
   expect svg.contains("<svg y='40' width='9' height='120' viewBox='6 7 3 40'><use href='#photo'/>")
   expect svg.contains("d='M1.5 160v5M1.5 40v-5M4.5 160v12M4.5 40v-12M7.5 160v5M7.5 40v-5'")
   expect svg.contains("rotate(-90 4.5 176)'>1.000 s</text>") and svg.count(" s</text>") == 1

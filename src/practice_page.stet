@@ -2,7 +2,7 @@
 // Nothing here knows the result.
 import ./crop { Crop }
 import ./scene { Scene }
-import ./sheet { Sheet, faint_ink, ink, margin }
+import ./page { Page, faint_ink, ink, lane_chip, margin, room_for }
 import ./wording
 
 // The side of the square that a pixel becomes.
@@ -21,7 +21,7 @@ fn time_size(zoom: Zoom) -> Int { 8 + 2 * zoom }
 
 // The ticks are above and below, to lay a straightedge on. The times read upward, so that there's
 // room for as many at every zoom.
-fn ruler(base: Sheet, part: Crop, zoom: Zoom) -> Text {
+fn ruler(page: Page, part: Crop, zoom: Zoom) -> Text {
   below = picture_top + part.rows * zoom
   var marks = "", times = ""
   for column in part.columns.first..=part.columns.last {
@@ -32,7 +32,7 @@ fn ruler(base: Sheet, part: Crop, zoom: Zoom) -> Text {
     marks.add("M{x} {below}v{size}M{x} {picture_top}v-{size}")
     if has_time {
       y = below + times_gap
-      time = wording.time(base.camera, column)
+      time = wording.time(page.camera, column)
       times.add("<text x='{x}' y='{y}' dy='0.35em' transform='rotate(-90 {x} {y})'>{time}</text>")
     }
   }
@@ -43,14 +43,14 @@ fn ruler(base: Sheet, part: Crop, zoom: Zoom) -> Text {
     """
 }
 
-fn close_up(base: Sheet, part: Crop, zoom: Zoom, x: Int, y: Int) -> Text {
-  left = part.columns.first - base.film.first
+fn close_up(page: Page, part: Crop, zoom: Zoom, x: Int, y: Int) -> Text {
+  left = part.columns.first - page.film.first
   columns = part.columns.width()
   """
     <g class='close-up' transform='translate({x} {y})'>
     <text x='0' y='16'>Lane</text>
-    {sheet.lane_chip(part.lane, label_width - 32, 11)}<svg y='{picture_top}' width='{columns * zoom}' height='{part.rows * zoom}' viewBox='{left} {part.top} {columns} {part.rows}'><use href='#photo'/></svg>
-    {ruler(base, part, zoom)}
+    {lane_chip(part.lane, label_width - 32, 11)}<svg y='{picture_top}' width='{columns * zoom}' height='{part.rows * zoom}' viewBox='{left} {part.top} {columns} {part.rows}'><use href='#photo'/></svg>
+    {ruler(page, part, zoom)}
     </g>
 
     """
@@ -80,7 +80,7 @@ pub proof fn cells_are_apart(grid: Grid, one: Int, later: Int) {
 }
 
 // There are at least two to a row, so that lanes can be compared side by side.
-fn lay_out(base: Sheet, parts: [Crop], zoom: Zoom, top: Int) -> Grid {
+fn lay_out(page: Page, parts: [Crop], zoom: Zoom, top: Int) -> Grid {
   claim result.count == parts.size and result.top == top and result.across >= 2
   claim every part in parts {
     zoom * part.columns.width() < result.cell_width and zoom * part.rows < result.cell_height
@@ -88,31 +88,31 @@ fn lay_out(base: Sheet, parts: [Crop], zoom: Zoom, top: Int) -> Grid {
 
   columns = parts.map(part => part.columns.width()).max() else panic("a race has a boat")
   rows = parts.map(part => part.rows).max() else panic("a race has a boat")
-  longest_time = sheet.room_for(wording.time(base.camera, base.film.last), time_size(zoom))
+  longest_time = room_for(wording.time(page.camera, page.film.last), time_size(zoom))
   cell_width = max(columns * zoom, label_width) + gap
   Grid {
     top,
     cell_width,
     cell_height: picture_top + rows * zoom + times_gap + longest_time,
-    across: max((base.width() - margin) / cell_width, 2),
+    across: max((page.width() - margin) / cell_width, 2),
     count: parts.size,
   }
 }
 
-pub fn page(base: Sheet, world: Scene, wanted: Zoom?) -> Text {
+pub fn svg(page: Page, world: Scene, wanted: Zoom?) -> Text {
   advice = "Place each boat by its bow, never its paddle. Bows in one column are tied. Write ? where the picture can't tell you."
-  zoom = wanted else return base.page("Practice", advice, "", base.width(), base.bottom())
+  zoom = wanted else return page.svg("Practice", advice, "", page.width(), page.bottom())
 
-  parts = crop.of_boats(world, base.film)
-  grid = lay_out(base, parts, zoom, base.bottom() + 60)
+  parts = crop.of_boats(world, page.film)
+  grid = lay_out(page, parts, zoom, page.bottom() + 60)
   var marks = """
     <text x='{margin}' y='{grid.top - 40}' font-size='18' font-weight='bold'>Close-ups</text>
     <text x='{margin}' y='{grid.top - 18}' fill='{faint_ink}'>Each column has a tick at its middle. Compare lanes by their times. Every boat has a close-up, even if its bow is hidden or never arrives.</text>
 
     """
   for index, part in parts {
-    marks.add(close_up(base, part, zoom, grid.x(index), grid.y(index)))
+    marks.add(close_up(page, part, zoom, grid.x(index), grid.y(index)))
   }
 
-  base.page("Practice", advice, marks, max(base.width(), grid.right()), grid.bottom())
+  page.svg("Practice", advice, marks, max(page.width(), grid.right()), grid.bottom())
 }
