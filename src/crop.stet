@@ -16,7 +16,12 @@ const lead_in = 70
 const min_rows = 38
 const spare_rows = 4
 
-pub data Crop { lane: Lane, columns: Film, top: Int, rows: Int }
+// A run of the photo's columns, including both ends.
+pub data Span { first: Int, last: Int }
+
+pub fn Span.width(self) -> Int { @last - @first + 1 }
+
+pub data Crop { lane: Lane, columns: Span, top: Int, rows: Int }
 
 spec fn is_first_sighting(world: Scene, film: Film, boat: Kayak, column: Int) -> Bool {
   min(film.first, film.last) <= column <= film.last
@@ -44,7 +49,7 @@ spec fn is_just_before(sightings: [Int], column: Int) -> Bool {
 }
 
 // Returns the run of sightings around this one that has no gap of more than a block.
-fn bunch(sightings: [Int], own: Int) -> Film {
+fn bunch(sightings: [Int], own: Int) -> Span {
   claim result.first <= own <= result.last
 
   // It goes on until there's a gap, and no further.
@@ -59,7 +64,7 @@ fn bunch(sightings: [Int], own: Int) -> Film {
 
   while sightings.first_where(other => last < other <= last + block) is some(later) { last = later }
 
-  Film { first, last }
+  Span { first, last }
 }
 
 // Returns the start and size of the nearest stretch to the one that's wanted, within `low..end`.
@@ -69,7 +74,7 @@ fn fit(start: Int, size: Int, low: Int, end: Int) -> (Int, Int) {
 }
 
 // A whole bunch gets the same columns, or else its rulers would tell who won.
-fn columns(film: Film, sightings: [Int], own: Int) -> Film {
+fn columns(film: Film, sightings: [Int], own: Int) -> Span {
   require 0 <= film.first <= own <= film.last
   claim film.first <= result.first and result.last <= film.last
   claim result.width() >= min(64, film.width())
@@ -79,7 +84,7 @@ fn columns(film: Film, sightings: [Int], own: Int) -> Film {
   start = near.first - near.first % block - lead_in
   wanted = max(usual_columns, (near.last + 1 + block - start).round_up(block))
   (first, width) = fit(start, wanted, film.first, film.last + 1)
-  Film { first, last: first + width - 1 }
+  Span { first, last: first + width - 1 }
 }
 
 // Where two boats first show within ten columns, their rulers can't tell which was ahead.

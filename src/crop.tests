@@ -24,14 +24,14 @@ test "a close finish has the same close-ups whoever wins, or if it's tied" {
 test "a chain of close boats shares columns that hold them all" {
   sightings = [1030, 1009, 1019, 1040, 1029, 1051]
   film = Film { first: 0, last: 2000 }
-  expect columns(film, sightings, sightings[each(0..5)]) == Film { first: 930, last: 1059 }
-  expect columns(film, sightings, 1051) == Film { first: 980, last: 1079 }
+  expect columns(film, sightings, sightings[each(0..5)]) == Span { first: 930, last: 1059 }
+  expect columns(film, sightings, 1051) == Span { first: 980, last: 1079 }
 }
 
 test "a close-up stays inside the photo" {
-  expect columns(Film { first: 0, last: 500 }, [3], 3) == Film { first: 0, last: 99 }
-  expect columns(Film { first: 0, last: 503 }, [503], 503) == Film { first: 404, last: 503 }
-  expect columns(Film { first: 0, last: 10 }, [1, 2], 2) == Film { first: 0, last: 10 }
+  expect columns(Film { first: 0, last: 500 }, [3], 3) == Span { first: 0, last: 99 }
+  expect columns(Film { first: 0, last: 503 }, [503], 503) == Span { first: 404, last: 503 }
+  expect columns(Film { first: 0, last: 10 }, [1, 2], 2) == Span { first: 0, last: 10 }
 }
 
 test "a close-up has every row that the hull fills" (camera: Camera, lane: Lane, hull: Hull) {

@@ -40,12 +40,12 @@ spec fn is_possible(answer: Verdict, heat: Race) -> Bool {
 
 // `other` gives each boat the same times as the real answer, but it may arrive at any of them, or
 // not finish if they run past the picture.
-pub proof fn a_lucky_guess_never_scores(heat: Race, other: Verdict, sheet: Calls) {
+pub proof fn a_lucky_guess_never_scores(heat: Race, other: Verdict, calls: Calls) {
   claim if verdict.judge(heat) returns answer {
     if is_possible(other, heat)
         and other.film == answer.film
         and every boat in heat.boats { times(other, boat.lane) == times(answer, boat.lane) } {
-      points(other, sheet) == points(answer, sheet)
+      points(other, calls) == points(answer, calls)
     }
   }
 
@@ -53,7 +53,7 @@ pub proof fn a_lucky_guess_never_scores(heat: Race, other: Verdict, sheet: Calls
     if is_possible(other, heat)
         and other.film == answer.film
         and every boat in heat.boats { times(other, boat.lane) == times(answer, boat.lane) } {
-      same_points(heat, answer, other, sheet)
+      same_points(heat, answer, other, calls)
     }
   }
 }
@@ -63,32 +63,32 @@ pub proof fn the_answer_is_possible(heat: Race) {
   claim if verdict.judge(heat) returns answer { is_possible(answer, heat) }
 }
 
-proof fn same_points(heat: Race, a: Verdict, b: Verdict, sheet: Calls) {
+proof fn same_points(heat: Race, a: Verdict, b: Verdict, calls: Calls) {
   require is_possible(a, heat) and is_possible(b, heat) and a.film == b.film
   require every boat in heat.boats { times(b, boat.lane) == times(a, boat.lane) }
-  claim points(a, sheet) == points(b, sheet)
+  claim points(a, calls) == points(b, calls)
 
   spec spans = heat.boats.map(boat => times(a, boat.lane))
   has_own_times(heat, a, spans)
   has_own_times(heat, b, spans)
-  prove every lane: Lane { earns_point(a, sheet, lane) == earns_point(b, sheet, lane) } by {
+  prove every lane: Lane { earns_point(a, calls, lane) == earns_point(b, calls, lane) } by {
     if heat.boats.find_where(boat => boat.lane == lane) is some(index) {
-      if sheet.get(lane) is some(written) {
+      if calls.get(lane) is some(written) {
         goes_by_times(heat, a, spans, index, written.call)
         goes_by_times(heat, b, spans, index, written.call)
       }
     }
   }
 
-  same_count(a, b, sheet, all_lanes)
+  same_count(a, b, calls, all_lanes)
 }
 
-proof fn same_count(a: Verdict, b: Verdict, sheet: Calls, boxes: [Lane]) {
-  require every lane: Lane { earns_point(a, sheet, lane) == earns_point(b, sheet, lane) }
-  claim boxes.count(lane => earns_point(a, sheet, lane))
-    == boxes.count(lane => earns_point(b, sheet, lane))
+proof fn same_count(a: Verdict, b: Verdict, calls: Calls, boxes: [Lane]) {
+  require every lane: Lane { earns_point(a, calls, lane) == earns_point(b, calls, lane) }
+  claim boxes.count(lane => earns_point(a, calls, lane))
+    == boxes.count(lane => earns_point(b, calls, lane))
 
-  if boxes.size > 0 { same_count(a, b, sheet, boxes[..boxes.size - 1]) }
+  if boxes.size > 0 { same_count(a, b, calls, boxes[..boxes.size - 1]) }
 }
 
 // `spans` has the times of each of the race's boats.

@@ -9,6 +9,7 @@ pub const max_width = 30_000
 const margin_before = 110
 const margin_after = 40
 
+// The picture's first and last columns.
 pub data Film { first: Int, last: Int }
 
 pub fn Film.width(self) -> Int { @last - @first + 1 }

@@ -11,7 +11,7 @@ import ./marking
 import ./practice_page { Zoom }
 import ./race { Lane, Race }
 import ./scene { Scene }
-import ./scores { Paper }
+import ./scores { Sheet }
 import ./seeded
 import ./page { Page }
 import ./sight
@@ -24,7 +24,7 @@ type Command =
   | draw(race: cli.File, Output)       // draw the race in a JSON file
   | close(seed: Int, Wish, Output)     // draw a close race that's made from a seed
   | invent(seed: Int, Wish)            // print that race as JSON, to edit and draw
-  | set(seed: Int, Class)              // save a set of exercises, as a handout and a key
+  | set(seed: Int, SetOptions)         // save a set of exercises, as a handout and a key
   | mark(key: cli.File, sheet: Files)  // mark sheets of calls against a folder of races
 
 type Files = List<cli.File> where it.size > 0
@@ -40,7 +40,7 @@ data Output {
   zoom: Zoom?,    // add a close-up of each bow to the practice page, N times the size
 }
 
-data Class {
+data SetOptions {
   races: course.Length = 8,  // how many exercises there are
   boats: seeded.FieldSize = 6,  // how many boats race in each
   out: cli.File,  // a new or empty folder to save them in
@@ -50,7 +50,7 @@ data Class {
 Command is cli.Cli
 Wish is cli.Cli { lesson as "--lesson" }
 Output is cli.Cli { out as "-o --out FOLDER", quiet as "-q --quiet" }
-Class is cli.Cli { out as "-o --out FOLDER" }
+SetOptions is cli.Cli { out as "-o --out FOLDER" }
 
 type Failure = refused(Text) | not_saved(Text)
 
@@ -99,7 +99,7 @@ fn run(command: Command) {
     :draw(file, output) => draw(read_race(file.path()), output)
     :close(seed, wish, output) => draw(seeded.invent(seed, wish.boats, wish.lesson), output)
     :invent(seed, wish) => print(seeded.invent(seed, wish.boats, wish.lesson).to_file())
-    :set(seed, class) => set(seed, class)
+    :set(seed, options) => set(seed, options)
     :mark(folder, files) => mark(folder, files)
   }
 }

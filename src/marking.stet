@@ -65,13 +65,13 @@ pub fn is_right(answer: Verdict, entry: Entry, call: Call) -> Bool {
   }
 }
 
-fn earns_point(answer: Verdict, sheet: Calls, lane: Lane) -> Bool {
-  (some(entry), some(written)) = (entry_in(answer, lane), sheet.get(lane)) else return false
+fn earns_point(answer: Verdict, calls: Calls, lane: Lane) -> Bool {
+  (some(entry), some(written)) = (entry_in(answer, lane), calls.get(lane)) else return false
   is_right(answer, entry, written.call)
 }
 
-pub fn points(answer: Verdict, sheet: Calls) -> Int {
-  all_lanes.count(lane => earns_point(answer, sheet, lane))
+pub fn points(answer: Verdict, calls: Calls) -> Int {
+  all_lanes.count(lane => earns_point(answer, calls, lane))
 }
 
 // A wrong call gets the first of these that fits.
@@ -84,29 +84,29 @@ fn is_fooled_by_paddle(answer: Verdict, finish: Finish, place: Place) -> Bool {
   })
 }
 
-fn misjudges_tie(answer: Verdict, sheet: Calls, finish: Finish, place: Place) -> Bool {
+fn misjudges_tie(answer: Verdict, calls: Calls, finish: Finish, place: Place) -> Bool {
   answer.finishes.any(entry => {
     entry is some(other)
-      and sheet.get(other.lane) is some(written)
+      and calls.get(other.lane) is some(written)
       and written.call is :place(theirs)
       and (theirs == place) != (other.standing.column == finish.standing.column)
   })
 }
 
 // Returns none if the call for this boat is right.
-pub fn mistake(answer: Verdict, sheet: Calls, lane: Lane) -> Reason? {
+pub fn mistake(answer: Verdict, calls: Calls, lane: Lane) -> Reason? {
   // Each boat gets either its point or a reason.
   claim if entry_in(answer, lane) is not none {
-    (result is none) == earns_point(answer, sheet, lane)
+    (result is none) == earns_point(answer, calls, lane)
   }
 
   entry = try entry_in(answer, lane)
-  written = sheet.get(lane) else return :blank
+  written = calls.get(lane) else return :blank
   if is_right(answer, entry, written.call) { return none }
   if is_queried(answer, entry) { return :guess }
   if written.call is :unsure { return :doubt }
 
   (:finisher(finish), :place(place)) = (entry, written.call) else return :order
   if is_fooled_by_paddle(answer, finish, place) { return :paddle }
-  if misjudges_tie(answer, sheet, finish, place) { :tie } else { :order }
+  if misjudges_tie(answer, calls, finish, place) { :tie } else { :order }
 }

@@ -1,5 +1,5 @@
 import random
-import ./calls { Written }
+import ./calls { Written, parse_call }
 import ./film { Film }
 import ./sight { Cover, Sight }
 import ./standings { Standing }
@@ -47,7 +47,7 @@ fn answer_of(runs: [Run]) -> Verdict {
 }
 
 fn written(text: Str) -> Written {
-  Written { text, call: calls.parse_call(text) else panic("the test's calls are readable") }
+  Written { text, call: parse_call(text) else panic("the test's calls are readable") }
 }
 
 // Returns the calls that get lane 1's point.
@@ -108,31 +108,31 @@ test "a lucky guess never scores" (seed: Int) {
   (answer, other) = (answer_of(runs), answer_of(runs.map(run => rerun(edit rng, run))))
   for lane in lanes(answer) {
     for text in "1 2 3 4 5 DNF ?".words() {
-      sheet = Map.of_pairs([(lane, written(text))])
-      expect points(answer, sheet) == points(other, sheet)
+      calls = Map.of_pairs([(lane, written(text))])
+      expect points(answer, calls) == points(other, calls)
     }
   }
 }
 
 test "copying the answer's marks gets every point" (seed: Int) {
-  var rng = random.new(seed), sheet = Calls()
+  var rng = random.new(seed), calls = Calls()
   runs = List.filled_by(rng.between(1, 20), _ => any_run(edit rng))
   answer = answer_of(runs)
-  for finish in answer.in_order() { sheet[finish.lane] = written(wording.place(answer, finish)) }
-  for dnf in answer.dnfs { sheet[dnf.lane] = written(wording.dnf_mark(dnf)) }
-  expect points(answer, sheet) == runs.size and lanes(answer).size == runs.size
+  for finish in answer.in_order() { calls[finish.lane] = written(wording.place(answer, finish)) }
+  for dnf in answer.dnfs { calls[dnf.lane] = written(wording.dnf_mark(dnf)) }
+  expect points(answer, calls) == runs.size and lanes(answer).size == runs.size
 }
 
 // The calls are for lanes 1, 2 and so on, and - is a blank.
 fn reasons(runs: [Run], texts: Str) -> Text {
   answer = answer_of(runs)
-  var sheet = Calls()
+  var calls = Calls()
   for index, text in texts.words().list() {
-    if text != "-" { sheet[index + 1] = written(text) }
+    if text != "-" { calls[index + 1] = written(text) }
   }
 
   lanes(answer)
-    .map(lane => if mistake(answer, sheet, lane) is some(reason) { "{reason}" } else { "right" })
+    .map(lane => if mistake(answer, calls, lane) is some(reason) { "{reason}" } else { "right" })
     .join(" ")
 }
 

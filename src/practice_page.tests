@@ -7,7 +7,7 @@ const coarse_camera = Camera { column_ms: 10, rows: 200, seconds: 3 }
 test "a close-up has a tick at the middle of each column, and the photo's time for every tenth" {
   heat = race_of([steady(1, 5)], Camera { column_ms: 2, rows: 100 })
   page = page_of(heat, Film { first: 493, last: 510 })
-  part = Crop { lane: 1, columns: Film { first: 499, last: 501 }, top: 7, rows: 40 }
+  part = Crop { lane: 1, columns: crop.Span { first: 499, last: 501 }, top: 7, rows: 40 }
   svg = close_up(page, part, 3, 0, 0)
   expect svg.contains("<svg y='40' width='9' height='120' viewBox='6 7 3 40'><use href='#photo'/>")
   expect svg.contains("d='M1.5 160v5M1.5 40v-5M4.5 160v12M4.5 40v-12M7.5 160v5M7.5 40v-5'")

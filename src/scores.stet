@@ -5,8 +5,8 @@ import ./marking { Entry, Reason }
 import ./verdict { Verdict }
 import ./wording
 
-// `calls` has one for each exercise in the key.
-pub data Paper { name: Text, calls: List<Calls> }
+// One trainee's sheet, with the calls for each exercise in the key.
+pub data Sheet { name: Text, exercises: List<Calls> }
 
 fn mark_of(answer: Verdict, entry: Entry) -> Text {
   match entry {
@@ -15,23 +15,23 @@ fn mark_of(answer: Verdict, entry: Entry) -> Text {
   }
 }
 
-fn score(key: [Verdict], paper: Paper) -> Int {
-  List.filled_by(key.size, index => marking.points(key[index], paper.calls[index])).sum()
+fn score(key: [Verdict], sheet: Sheet) -> Int {
+  List.filled_by(key.size, index => marking.points(key[index], sheet.exercises[index])).sum()
 }
 
-pub fn report(key: [Verdict], papers: [Paper]) -> Text {
+pub fn report(key: [Verdict], sheets: [Sheet]) -> Text {
   boats = key.sum(answer => answer.finishes.size)
   var text = "", mistakes = List<Reason>()
-  for paper in papers {
+  for sheet in sheets {
     // A trainee may have named the file, so its name mustn't be able to forge a line.
-    text.add("{printf.replace_control_chars(paper.name)}: {score(key, paper)} of {boats}\n")
+    text.add("{printf.replace_control_chars(sheet.name)}: {score(key, sheet)} of {boats}\n")
     for index, answer in key {
       for lane in marking.lanes(answer) {
-        reason = marking.mistake(answer, paper.calls[index], lane) else continue
+        reason = marking.mistake(answer, sheet.exercises[index], lane) else continue
         mistakes.push(reason)
 
         // A blank isn't listed, so that the trainee can still try it.
-        written = paper.calls[index].get(lane) else continue
+        written = sheet.exercises[index].get(lane) else continue
         mark = mark_of(answer, marking.entry_in(answer, lane) else panic("the lane has a boat"))
         text.add(
           "  exercise {index + 1}, lane {lane}: {written.text} should be {mark} ({reason})\n"

@@ -19,11 +19,11 @@ pub type Lesson =
 const max_margin = 3
 
 // `speed` is in millimeters a second.
-table Class | title: Str       | hull: Hull                                    | speed: Int         | strokes: Int | column_ms: ColumnMs {
-  single    | "K1 sprint"      | Hull {}                                       | 4600               | 115          | 1
-  double    | "K2 sprint"      | Hull { length: 6.5, beam: 0.47, paddlers: 2 } | 5200               | 120          | 1
-  sea       | "Sea kayak race" | Hull { length: 5, beam: 0.56, height: 0.28, nose: :raked } | 3000  | 80           | 2
-  play      | "Playboat dash"  | Hull { length: 1.9, beam: 0.66, height: 0.3, nose: :round } | 2100 | 95           | 2
+table BoatClass | title: Str       | hull: Hull                                    | speed: Int         | strokes: Int | column_ms: ColumnMs {
+  single        | "K1 sprint"      | Hull {}                                       | 4600               | 115          | 1
+  double        | "K2 sprint"      | Hull { length: 6.5, beam: 0.47, paddlers: 2 } | 5200               | 120          | 1
+  sea           | "Sea kayak race" | Hull { length: 5, beam: 0.56, height: 0.28, nose: :raked } | 3000  | 80           | 2
+  play          | "Playboat dash"  | Hull { length: 1.9, beam: 0.66, height: 0.3, nose: :round } | 2100 | 95           | 2
 }
 
 const names: List<Text> = [
@@ -34,7 +34,7 @@ const names: List<Text> = [
 fn pick<T: Copy>(edit rng: Rng, items: [T]) -> T { items[rng.below(items.size)] }
 
 // Times are in milliseconds. Each crew sprints or fades into the line, and some coast after it.
-fn entrant(edit rng: Rng, class: Class, lane: Lane, name: Str, arrival: Int) -> Boat {
+fn entrant(edit rng: Rng, class: BoatClass, lane: Lane, name: Str, arrival: Int) -> Boat {
   coasts = rng.chance(0.3)
   var speeds = List<SpeedPoint>(), rhythm = List<RhythmPoint>()
   for ms in [0, arrival * class.column_ms.units / 10] {
@@ -87,9 +87,9 @@ fn paddler_column(boat: Boat, camera: Camera) -> Int {
 fn propose(edit rng: Rng, seed: Int, size: FieldSize, lesson: Lesson) -> Race {
   // Only a playboat is short enough for a paddle to reach past its bow.
   class = if lesson is :paddle {
-    Class.play
+    BoatClass.play
   } else {
-    pick(edit rng, [Class.single, Class.single, Class.double, Class.sea])
+    pick(edit rng, [BoatClass.single, BoatClass.single, BoatClass.double, BoatClass.sea])
   }
 
   height = if lesson is :hidden { rng.between(6, 8) } else { rng.between(9, 13) }

@@ -19,13 +19,13 @@ fn read_key(folder: cli.File) -> List<Verdict> {
   }
 }
 
-fn read_paper(file: cli.File, lanes: [List<Lane>]) -> Paper {
+fn read_sheet(file: cli.File, lanes: [List<Lane>]) -> Sheet {
   source = io.read(file.path()) catch e { fail Failure.refused("{e}") }
-  sheet = calls.read_sheet(source, lanes) catch line {
+  exercises = calls.read_sheet(source, lanes) catch line {
     fail Failure.refused("{file.text()}:{line.number}: {line.problem.message()}")
   }
 
-  Paper { name: file.text(), calls: sheet }
+  Sheet { name: file.text(), exercises }
 }
 
 fn mark(folder: cli.File, files: [cli.File]) {
@@ -36,5 +36,5 @@ fn mark(folder: cli.File, files: [cli.File]) {
 
   key = read_key(folder)
   lanes = key.map(marking.lanes)
-  print(scores.report(key, files.map(file => read_paper(file, lanes))))
+  print(scores.report(key, files.map(file => read_sheet(file, lanes))))
 }

@@ -38,8 +38,9 @@ fn save_exercise(folder: Path, number: Int, heat: Race, zoom: Zoom?) {
   io.save("{folder}/handout/{number}.svg", practice)
 }
 
-fn set(seed: Int, class: Class) {
-  save_set(class.out.path(), course.races(seed, class.races, class.boats), class.zoom) catch e {
+fn set(seed: Int, options: SetOptions) {
+  heats = course.races(seed, options.races, options.boats)
+  save_set(options.out.path(), heats, options.zoom) catch e {
     fail if e.reason is :not_empty { Failure.refused("{e}") } else { Failure.not_saved("{e}") }
   }
 }
