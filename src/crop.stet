@@ -4,7 +4,6 @@ import ./film { Film }
 import ./kayak { Kayak }
 import ./race { Lane }
 import ./scene { Scene }
-import ./sight
 
 // Columns are cut at multiples of this, so that no bow has a fixed place in its close-up.
 const block = 10
@@ -25,8 +24,8 @@ pub data Crop { lane: Lane, columns: Span, top: Int, rows: Int }
 
 spec fn is_first_sighting(world: Scene, film: Film, boat: Kayak, column: Int) -> Bool {
   min(film.first, film.last) <= column <= film.last
-    and (column == film.last or sight.is_shown(world, boat, column))
-    and every earlier in film.first..column { not sight.is_shown(world, boat, earlier) }
+    and (column == film.last or world.shows_boat(boat, column))
+    and every earlier in film.first..column { not world.shows_boat(boat, earlier) }
 }
 
 // Returns the first column that shows the boat on the line, or the photo's last if none does.
@@ -34,7 +33,7 @@ fn first_sighting(world: Scene, film: Film, boat: Kayak) -> Int {
   claim is_first_sighting(world, film, boat, result)
 
   for column in film.first..film.last {
-    if sight.is_shown(world, boat, column) { return column }
+    if world.shows_boat(boat, column) { return column }
   }
 
   film.last

@@ -3,9 +3,9 @@ part fairness
 
 import ./calls { Call, Calls, Place }
 import ./race { Lane, Race }
-import ./sight { Window }
 import ./standings { Standing }
 import ./verdict { Dnf, Finish, Verdict }
+import ./window { Window }
 
 // What the answer says of one boat.
 pub type Entry = finisher(Finish) | dnf(Dnf)

@@ -127,3 +127,16 @@ pub fn View.cast(self, ray: Ray) -> Seen? {
 
   nearest
 }
+
+// Whether this column shows that a boat has reached the line: its hull is there, and a whole pixel
+// is of that hull or its crew. A paddle shows nothing, since it can be ahead of the bow.
+pub fn Scene.shows_boat(self, boat: Kayak, column: Int) -> Bool {
+  if boat.hull_slice(column) is none { return false }
+
+  view = @view(column)
+  any row in 0..@camera.rows {
+    @rays(row).all(
+      ray => view.cast(ray) is some(seen) and seen.lane == boat.lane and not seen.part.is_paddle()
+    )
+  }
+}

@@ -5,59 +5,7 @@ import ./kayak { Kayak }
 import ./race { Lane }
 import ./scene { Scene, View }
 import ./shape { Ray, Shape }
-
-// The columns in which a bow may have arrived, for all that the picture shows.
-pub data Window { earliest: Int, latest: Int }
-
-pub fn Window.is_hidden(self) -> Bool { @earliest != @latest }
-
-pub fn Window.has(self, column: Int) -> Bool { @earliest <= column <= @latest }
-
-// Returns the first column of the unbroken cover that leads up to `end`, or `end` if there's none.
-fn cover_start(end: Int, film: Film, is_covered: pure fn(Int) -> Bool) -> Int {
-  var start = end
-  while start > film.first and is_covered(start - 1) { start -= 1 }
-  start
-}
-
-// To time a bow, a judge has to see that it's there in one column, and that it isn't in the column
-// before. Otherwise it could have arrived at any time while its spot was covered, or just after.
-// The boat may not be there to see by then, so the doubt lasts until some of it has been shown too.
-fn window(
-  arrival: Int,
-  film: Film,
-  is_covered: pure fn(Int) -> Bool,
-  shows_boat: pure fn(Int) -> Bool,
-) -> Window {
-  require film.first < arrival <= film.last
-  claim result.has(arrival) and film.first <= result.earliest and result.latest <= film.last + 1
-  claim result.is_hidden() == (is_covered(arrival) or is_covered(arrival - 1))
-  claim (result.latest > arrival) == is_covered(arrival)
-  claim every column in result.earliest..arrival { is_covered(column) }
-  claim every column in arrival..result.latest {
-    is_covered(column) or every earlier in arrival..=column { not shows_boat(earlier) }
-  }
-
-  claim result.earliest == film.first or not is_covered(result.earliest - 1)
-  claim result.latest == film.last + 1 or not is_covered(result.latest)
-  claim if arrival < result.latest <= film.last {
-    any column in arrival..=result.latest { shows_boat(column) }
-  }
-
-  earliest = cover_start(arrival, film, is_covered)
-  var latest = arrival, was_shown = not is_covered(arrival)
-  while latest <= film.last {
-    invariant latest == arrival or is_covered(arrival)
-    invariant was_shown
-      == (not is_covered(arrival) or any column in arrival..latest { shows_boat(column) })
-
-    was_shown = was_shown or shows_boat(latest)
-    if was_shown and not is_covered(latest) { break }
-    latest += 1
-  }
-
-  Window { earliest, latest }
-}
+import ./window { Window, arrival_window, cover_start }
 
 // Whether every one of a pixel's rays would hit the bow.
 spec fn fills_pixel(world: Scene, bow: Shape, row: Int) -> Bool {
@@ -111,55 +59,6 @@ pub spec fn is_in_the_way(world: Scene, bow: Shape, lane: Lane, column: Int, by:
     fills_pixel(world, bow, row)
       and any ray in world.rays(row) { lane_in_front(world.view(column), ray, bow, lane) == by }
   }
-}
-
-// Whether this column shows that a boat has reached the line: its hull is there, and a whole pixel
-// is of that hull or its crew. A paddle shows nothing, since it can be ahead of the bow.
-pub fn is_shown(world: Scene, boat: Kayak, column: Int) -> Bool {
-  if boat.hull_slice(column) is none { return false }
-
-  view = world.view(column)
-  any row in 0..world.camera.rows {
-    world.rays(row).all(
-      ray => view.cast(ray) is some(seen) and seen.lane == boat.lane and not seen.part.is_paddle()
-    )
-  }
-}
-
-// Whether a whole pixel of this column is of a paddle in this lane, and not of its reflection.
-pub spec fn is_paddle_shown(world: Scene, lane: Lane, column: Int) -> Bool {
-  opaque
-  any row in 0..world.camera.rows {
-    every ray in world.rays(row) {
-      world.view(column).cast(ray) is some(seen) and seen.lane == lane and seen.part.is_paddle()
-    }
-  }
-}
-
-// Returns the first column that shows the boat's paddle, if that's before its bow arrives.
-pub fn early_paddle(world: Scene, film: Film, boat: Kayak, arrival: Int) -> Int? {
-  claim if result is some(column) {
-    film.first <= column < arrival and is_paddle_shown(world, boat.lane, column)
-  }
-
-  for column in film.first..arrival {
-    // Casting rays is slow, so this only looks where a paddle is.
-    paddles = boat.parts_on_line(column).filter(part => part.is_paddle())
-    if paddles.is_empty() { continue }
-
-    view = world.view(column)
-    for part in paddles {
-      (first, last) = world.rows_of(part.shape.bounds())
-      for row in first..=last {
-        is_whole = world.rays(row).all(
-          ray => view.cast(ray) is some(seen) and seen.lane == boat.lane and seen.part.is_paddle()
-        )
-        if is_whole { return column }
-      }
-    }
-  }
-
-  none
 }
 
 // The rows that a slice of a bow fills completely, if nothing is in the way.
@@ -337,11 +236,11 @@ pub spec fn Sight.is_true_of(self, world: Scene, film: Film, boat: Kayak, arriva
     and (latest > arrival) == covered_on_arrival
     and (every column in arrival..latest {
       is_bow_covered(world, boat, bow, column)
-        or every earlier in arrival..=column { not is_shown(world, boat, earlier) }
+        or every earlier in arrival..=column { not world.shows_boat(boat, earlier) }
     })
     and (latest == film.last + 1 or not is_bow_covered(world, boat, bow, latest))
     and (if arrival < latest <= film.last {
-      any column in arrival..=latest { is_shown(world, boat, column) }
+      any column in arrival..=latest { world.shows_boat(boat, column) }
     })
     // The lanes that are named are just those in the way.
     and @hidden_by.is_empty() == not @window.is_hidden()
@@ -375,14 +274,14 @@ pub fn of_bow(world: Scene, film: Film, boat: Kayak, arrival: Int) -> Sight {
   spots = Spots(world, boat, bow)
   filled = spots.arriving.rows
   if filled.is_empty() { fail TooSmall { lane: boat.lane } }
-  found = window(
+  found = arrival_window(
     arrival,
     film,
     column => spots.is_covered(world, column),
-    column => is_shown(world, boat, column),
+    column => world.shows_boat(boat, column),
   )
 
-  // This restates one of `window`'s claims in terms of the rays.
+  // This restates one of `arrival_window`'s claims in terms of the rays.
   prove found.is_hidden()
     == (is_bow_covered(world, boat, bow, arrival) or is_bow_covered(world, boat, bow, arrival - 1))
 

@@ -1,6 +1,7 @@
 // The answer to a race: each boat's place, and whether the picture alone can settle it.
 import ./film { Film }
 import ./kayak { Kayak }
+import ./paddle_time
 import ./race { Label, Lane, Race }
 import ./scene { Scene }
 import ./sight { Cover, Sight }
@@ -173,7 +174,7 @@ pub fn judge(heat: Race) -> Verdict {
     every i in 0..heat.boats.size {
       if result.finishes[i] is some(finish) and finish.early_paddle is some(column) {
         result.film.first <= column < finish.standing.column
-          and sight.is_paddle_shown(Scene(heat), finish.lane, column)
+          and paddle_time.is_paddle_shown(Scene(heat), finish.lane, column)
       }
     }
   }
@@ -232,7 +233,7 @@ pub fn judge(heat: Race) -> Verdict {
       name: heat.boats[i].name,
       standing,
       sight: sight.of_bow(world, frame, world.kayaks[i], standing.column),
-      early_paddle: sight.early_paddle(world, frame, world.kayaks[i], standing.column),
+      early_paddle: paddle_time.early_paddle(world, frame, world.kayaks[i], standing.column),
     })
   }
 
@@ -266,7 +267,7 @@ pub proof fn a_settled_place_follows_only_what_was_seen(heat: Race) {
 spec fn is_seen_before(world: Scene, boat: Kayak, arrival: Int, deadline: Int) -> Bool {
   bow = boat.hull_slice(arrival) else return false
   not sight.is_bow_covered(world, boat, bow, arrival)
-    or any column in arrival..deadline { sight.is_shown(world, boat, column) }
+    or any column in arrival..deadline { world.shows_boat(boat, column) }
 }
 
 // A boat that doesn't finish may seem to have, if its spot is covered as the picture ends. Wherever
