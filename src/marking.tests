@@ -1,7 +1,8 @@
 import random
 import ./calls { Written, parse_call }
+import ./dnf_cover { Cover }
 import ./film { Film }
-import ./sight { Cover, Sight }
+import ./sight { Sight }
 import ./standings { Standing }
 import ./wording
 

@@ -1,158 +1,11 @@
-// What the picture shows of a bow or a paddle as it reaches the line, or of the spot that a bow
-// never reaches. This casts the picture's own rays, so it can't disagree with the picture.
+// What the picture shows of a finisher's bow as it reaches the line.
 import ./film { Film }
 import ./kayak { Kayak }
 import ./race { Lane }
-import ./scene { Scene, View }
-import ./shape { Ray, Shape }
-import ./window { Window, arrival_window, cover_start }
-
-// Whether every one of a pixel's rays would hit the bow.
-spec fn fills_pixel(world: Scene, bow: Shape, row: Int) -> Bool {
-  opaque
-  every ray in world.rays(row) { bow.hit(ray) is not none }
-}
-
-// The lane of what a ray hits first, if that's nearer than the bow. A hull doesn't hide itself.
-spec fn lane_in_front(view: View, ray: Ray, bow: Shape, lane: Lane) -> Lane? {
-  opaque
-  (some(seen), some(hit)) = (view.cast(ray), bow.hit(ray)) else return none
-  if seen.lane == lane and seen.part.material is :hull { return none }
-  if seen.hit.depth < hit.depth { seen.lane } else { none }
-}
-
-// Whether the bow fills this pixel, with nothing in front of any part of it.
-spec fn shows_in_row(world: Scene, bow: Shape, lane: Lane, column: Int, row: Int) -> Bool {
-  opaque
-  fills_pixel(world, bow, row)
-    and every ray in world.rays(row) { lane_in_front(world.view(column), ray, bow, lane) is none }
-}
-
-// Whether the bow fills a pixel, and in this column something is in front of a part of each one.
-pub spec fn is_spot_covered(world: Scene, bow: Shape, lane: Lane, column: Int) -> Bool {
-  opaque
-  (any row in 0..world.camera.rows { fills_pixel(world, bow, row) })
-    and every row in 0..world.camera.rows {
-      if fills_pixel(world, bow, row) {
-        any ray in world.rays(row) {
-          lane_in_front(world.view(column), ray, bow, lane) is not none
-        }
-      }
-    }
-}
-
-// Whether the boat could have touched the line unseen in any of the columns `from..to`.
-pub spec fn is_tip_covered(world: Scene, boat: Kayak, from: Int, to: Int) -> Bool {
-  every column in from..to { is_spot_covered(world, boat.tip(), boat.lane, column) }
-}
-
-// Whether a boat that doesn't finish has a spot, which is covered from this column to the picture's
-// end. If so, it could have arrived in any of those columns unseen.
-pub spec fn is_covered_to_the_end(world: Scene, film: Film, boat: Kayak, since: Int) -> Bool {
-  film.first <= since <= film.last and is_tip_covered(world, boat, since, film.last + 1)
-}
-
-// Whether a spot is covered in this column, with something in the lane `by` in front of it.
-pub spec fn is_in_the_way(world: Scene, bow: Shape, lane: Lane, column: Int, by: Lane) -> Bool {
-  opaque
-  is_spot_covered(world, bow, lane, column) and any row in 0..world.camera.rows {
-    fills_pixel(world, bow, row)
-      and any ray in world.rays(row) { lane_in_front(world.view(column), ray, bow, lane) == by }
-  }
-}
-
-// The rows that a slice of a bow fills completely, if nothing is in the way.
-type Spot { lane: Lane, bow: Shape, rows: List<Int> }
-
-spec fn Spot.is_in(self, world: Scene) -> Bool {
-  (every row in @rows {
-    0 <= row < world.camera.rows and fills_pixel(world, @bow, row)
-  })
-    and every row in 0..world.camera.rows {
-      if fills_pixel(world, @bow, row) { @rows.has(row) }
-    }
-}
-
-fn Spot.new(world: Scene, lane: Lane, bow: Shape) -> Spot {
-  claim result.lane == lane and identical(result.bow, bow) and result.is_in(world)
-
-  var rows = List<Int>()
-  for row in 0..world.camera.rows {
-    if world.rays(row).all(ray => bow.hit(ray) is not none) { rows.push(row) }
-  }
-
-  Spot { lane, bow, rows }
-}
-
-// Returns the lane of whatever this ray meets before it gets to the bow's spot.
-fn Spot.blocker(self, view: View, ray: Ray) -> Lane? {
-  claim result == lane_in_front(view, ray, @bow, @lane)
-
-  seen = try view.cast(ray)
-  is_own_hull = seen.lane == @lane and seen.part.material is :hull
-  is_nearer = @bow.hit(ray) is some(hit) and seen.hit.depth < hit.depth
-  if is_nearer and not is_own_hull { seen.lane } else { none }
-}
-
-// One whole pixel is enough to see a bow by, but a part of one isn't.
-fn Spot.is_covered(self, world: Scene, column: Int) -> Bool {
-  claim if @is_in(world) { result == is_spot_covered(world, @bow, @lane, column) }
-
-  view = world.view(column)
-  not @rows.is_empty()
-    and @rows.all(row => world.rays(row).any(ray => @blocker(view, ray) is not none))
-}
-
-// Returns the middle row of the spot, or of just those that are clear in the column `shown_in`.
-fn Spot.middle(self, world: Scene, shown_in: Int?) -> Int {
-  claim if @is_in(world) {
-    0 <= result < world.camera.rows and fills_pixel(world, @bow, result)
-  }
-
-  claim if @is_in(world) and shown_in is some(column) {
-    shows_in_row(world, @bow, @lane, column, result)
-  }
-
-  column = shown_in else return @rows[@rows.size / 2]
-  view = world.view(column)
-  clear = @rows.filter(row => world.rays(row).all(ray => @blocker(view, ray) is none))
-  clear[clear.size / 2]
-}
-
-// Returns the lanes that cover the spot, so none if it's clear.
-fn Spot.blockers(self, world: Scene, column: Int) -> List<Lane> {
-  claim if @is_in(world) {
-    every by: Lane {
-      result.has(by) == is_in_the_way(world, @bow, @lane, column, by)
-    }
-  }
-
-  if not @is_covered(world, column) { return [] }
-
-  view = world.view(column)
-  var lanes = List<Lane>()
-  for at, row in @rows {
-    invariant every by: Lane {
-      lanes.has(by) == any done in @rows[..at] {
-        any ray in world.rays(done) { lane_in_front(view, ray, @bow, @lane) == by }
-      }
-    }
-
-    spec before = lanes
-    for index, ray in world.rays(row) {
-      invariant every by: Lane {
-        lanes.has(by)
-          == (before.has(by) or any done in 0..index {
-            lane_in_front(view, world.rays(row)[done], @bow, @lane) == by
-          })
-      }
-
-      if @blocker(view, ray) is some(lane) { lanes.push_unique(lane) }
-    }
-  }
-
-  lanes.sorted()
-}
+import ./scene { Scene }
+import ./shape { Shape }
+import ./spot { Spot, fills_pixel, is_in_the_way, is_spot_covered, shows_in_row, something_covers }
+import ./window { Window, arrival_window }
 
 // A finisher has two spots: that of its bow as it arrives, which may be well over the line, and
 // that of its tip. The bow is covered if either of them is.
@@ -289,44 +142,4 @@ pub fn of_bow(world: Scene, film: Film, boat: Kayak, arrival: Int) -> Sight {
   row = spots.arriving.middle(world, if found.is_hidden() { none } else { arrival })
 
   Sight { window: found, hidden_by, row, top_row: filled[0], bottom_row: filled[filled.size - 1] }
-}
-
-// What hides the spot of a boat that doesn't finish, from the column `since` to the picture's end.
-pub data Cover {
-  since: Int,
-  hidden_by: List<Lane>,  // in the last column
-}
-
-// All that a Cover, or the lack of one, says of the picture.
-pub spec fn is_final_cover(world: Scene, film: Film, boat: Kayak, found: Cover?) -> Bool {
-  cover = found else return not is_covered_to_the_end(world, film, boat, film.last)
-  is_covered_to_the_end(world, film, boat, cover.since)
-    and (cover.since == film.first
-      or not is_spot_covered(world, boat.tip(), boat.lane, cover.since - 1))
-    and not cover.hidden_by.is_empty()
-    and every by: Lane {
-      cover.hidden_by.has(by) == is_in_the_way(world, boat.tip(), boat.lane, film.last, by)
-    }
-}
-
-// Returns none if the spot is clear as the picture ends, or is too small to fill a pixel.
-pub fn final_cover(world: Scene, film: Film, boat: Kayak) -> Cover? {
-  require film.first <= film.last
-  claim is_final_cover(world, film, boat, result)
-
-  spot = Spot(world, boat.lane, boat.tip())
-  if not spot.is_covered(world, film.last) { return none }
-
-  proof something_covers(world, boat.tip(), boat.lane, film.last)
-
-  Cover {
-    since: cover_start(film.last, film, column => spot.is_covered(world, column)),
-    hidden_by: spot.blockers(world, film.last),
-  }
-}
-
-// There's a lane to name just when a spot is covered.
-proof fn something_covers(world: Scene, bow: Shape, lane: Lane, column: Int) {
-  claim is_spot_covered(world, bow, lane, column)
-    == any by: Lane { is_in_the_way(world, bow, lane, column, by) }
 }

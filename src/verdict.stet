@@ -1,10 +1,12 @@
 // The answer to a race: each boat's place, and whether the picture alone can settle it.
+import ./dnf_cover { Cover }
 import ./film { Film }
 import ./kayak { Kayak }
 import ./paddle_time
 import ./race { Label, Lane, Race }
 import ./scene { Scene }
-import ./sight { Cover, Sight }
+import ./sight { Sight }
+import ./spot
 import ./standings { Standing }
 
 pub data Finish {
@@ -107,7 +109,7 @@ pub spec fn Dnf.is_true_of(self, heat: Race, photo: Film, index: Int) -> Bool {
     (heat.boats.get(index), Scene(heat).kayaks.get(index)) else return false
   @lane == boat.lane
     and @name == boat.name
-    and sight.is_final_cover(Scene(heat), photo, kayak, @cover)
+    and dnf_cover.is_final_cover(Scene(heat), photo, kayak, @cover)
 }
 
 pub spec fn count_before(finishes: [Finish?], column: Int) -> Int {
@@ -222,7 +224,7 @@ pub fn judge(heat: Race) -> Verdict {
       dnfs.push(Dnf {
         lane: heat.boats[i].lane,
         name: heat.boats[i].name,
-        cover: sight.final_cover(world, frame, world.kayaks[i]),
+        cover: dnf_cover.final_cover(world, frame, world.kayaks[i]),
       })
 
       continue
@@ -276,7 +278,7 @@ pub proof fn no_unseen_dnf_could_change_a_settled_place(heat: Race, index: Int, 
   require 0 <= index < heat.boats.size
   claim if judge(heat) returns answer {
     if answer.finishes[index] is none
-        and sight.is_covered_to_the_end(
+        and dnf_cover.is_covered_to_the_end(
           Scene(heat),
           answer.film,
           Scene(heat).kayaks[index],
@@ -300,7 +302,7 @@ pub proof fn no_covered_tip_could_change_a_settled_place(
   require 0 <= index < heat.boats.size
   claim if judge(heat) returns answer {
     if answer.film.first <= from < to <= answer.film.last + 1
-        and sight.is_tip_covered(Scene(heat), Scene(heat).kayaks[index], from, to)
+        and spot.is_tip_covered(Scene(heat), Scene(heat).kayaks[index], from, to)
         and answer.finishes[index] is some(unseen)
         and from <= unseen.standing.column <= to {
       every entry in answer.finishes {

@@ -1,4 +1,5 @@
 // The answer in words, for the terminal and for the answer page.
+import ./dnf_cover
 import ./race { Camera, Label, Lane, Race }
 import ./scene { Scene }
 import ./sight
@@ -178,7 +179,7 @@ pub proof fn a_covered_dnf_is_queried(heat: Race, index: Int) {
     if Scene(heat) returns world {
       if answer.finishes[index] is none {
         is_covered =
-          sight.is_covered_to_the_end(world, answer.film, world.kayaks[index], answer.film.last)
+          dnf_cover.is_covered_to_the_end(world, answer.film, world.kayaks[index], answer.film.last)
         any dnf in answer.dnfs {
           dnf.lane == heat.boats[index].lane
             and dnf_mark(dnf) == if is_covered { "DNF?" } else { "DNF" }
