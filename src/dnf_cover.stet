@@ -4,13 +4,13 @@ import ./film { Film }
 import ./kayak { Kayak }
 import ./race { Lane }
 import ./scene { Scene }
-import ./spot { Spot, is_in_the_way, is_spot_covered, is_tip_covered, something_covers }
+import ./spot { Spot, is_spot_covered_by, is_spot_covered, is_tip_covered_throughout }
 import ./window { cover_start }
 
 // Whether a boat that doesn't finish has a spot, which is covered from this column to the picture's
 // end. If so, it could have arrived in any of those columns unseen.
-pub spec fn is_covered_to_the_end(world: Scene, film: Film, boat: Kayak, since: Int) -> Bool {
-  film.first <= since <= film.last and is_tip_covered(world, boat, since, film.last + 1)
+pub spec fn is_tip_covered_to_the_end(world: Scene, film: Film, boat: Kayak, since: Int) -> Bool {
+  film.first <= since <= film.last and is_tip_covered_throughout(world, boat, since, film.last + 1)
 }
 
 // What hides the spot of a boat that doesn't finish, from the column `since` to the picture's end.
@@ -21,13 +21,13 @@ pub data Cover {
 
 // All that a Cover, or the lack of one, says of the picture.
 pub spec fn is_final_cover(world: Scene, film: Film, boat: Kayak, found: Cover?) -> Bool {
-  cover = found else return not is_covered_to_the_end(world, film, boat, film.last)
-  is_covered_to_the_end(world, film, boat, cover.since)
+  cover = found else return not is_tip_covered_to_the_end(world, film, boat, film.last)
+  is_tip_covered_to_the_end(world, film, boat, cover.since)
     and (cover.since == film.first
       or not is_spot_covered(world, boat.tip(), boat.lane, cover.since - 1))
     and not cover.hidden_by.is_empty()
     and every by: Lane {
-      cover.hidden_by.has(by) == is_in_the_way(world, boat.tip(), boat.lane, film.last, by)
+      cover.hidden_by.has(by) == is_spot_covered_by(world, boat.tip(), boat.lane, film.last, by)
     }
 }
 
@@ -38,8 +38,6 @@ pub fn final_cover(world: Scene, film: Film, boat: Kayak) -> Cover? {
 
   tip = Spot(world, boat.lane, boat.tip())
   if not tip.is_covered(world, film.last) { return none }
-
-  proof something_covers(world, boat.tip(), boat.lane, film.last)
 
   Cover {
     since: cover_start(film.last, film, column => tip.is_covered(world, column)),

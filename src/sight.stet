@@ -4,63 +4,27 @@ import ./kayak { Kayak }
 import ./race { Lane }
 import ./scene { Scene }
 import ./shape { Shape }
-import ./spot { Spot, fills_pixel, is_in_the_way, is_spot_covered, shows_in_row, something_covers }
+import ./spot { Spot, fills_pixel, is_spot_covered, is_spot_covered_by, shows_in_row }
 import ./window { Window, arrival_window }
 
-// A finisher has two spots: that of its bow as it arrives, which may be well over the line, and
-// that of its tip. The bow is covered if either of them is.
-type Spots { arriving: Spot, tip: Spot }
-
-pub spec fn is_bow_covered(world: Scene, boat: Kayak, bow: Shape, column: Int) -> Bool {
+// A finisher has two spots: that of the slice that's on the line as it arrives, which may be well
+// behind its tip, and that of the tip itself. Its bow is covered if either of them is.
+pub spec fn is_either_spot_covered(world: Scene, boat: Kayak, slice: Shape, column: Int) -> Bool {
   opaque
-  is_spot_covered(world, bow, boat.lane, column)
+  is_spot_covered(world, slice, boat.lane, column)
     or is_spot_covered(world, boat.tip(), boat.lane, column)
 }
 
-spec fn is_bow_behind(world: Scene, boat: Kayak, bow: Shape, column: Int, by: Lane) -> Bool {
+spec fn is_either_spot_covered_by(
+  world: Scene,
+  boat: Kayak,
+  slice: Shape,
+  column: Int,
+  by: Lane,
+) -> Bool {
   opaque
-  is_in_the_way(world, bow, boat.lane, column, by)
-    or is_in_the_way(world, boat.tip(), boat.lane, column, by)
-}
-
-spec fn Spots.are_of(self, world: Scene, boat: Kayak) -> Bool {
-  opaque
-  @arriving.lane == boat.lane
-    and @arriving.is_in(world)
-    and @tip.lane == boat.lane
-    and @tip.is_in(world)
-    and identical(@tip.bow, boat.tip())
-}
-
-fn Spots.new(world: Scene, boat: Kayak, bow: Shape) -> Spots {
-  claim result.are_of(world, boat)
-  claim identical(result.arriving.bow, bow) and result.arriving.is_in(world)
-
-  Spots { arriving: Spot(world, boat.lane, bow), tip: Spot(world, boat.lane, boat.tip()) }
-}
-
-fn Spots.is_covered(self, world: Scene, column: Int) -> Bool {
-  claim every boat: Kayak {
-    if @are_of(world, boat) { result == is_bow_covered(world, boat, @arriving.bow, column) }
-  }
-
-  @arriving.is_covered(world, column) or @tip.is_covered(world, column)
-}
-
-fn Spots.blockers(self, world: Scene, column: Int) -> List<Lane> {
-  claim every boat: Kayak {
-    if @are_of(world, boat) {
-      result.is_empty() != is_bow_covered(world, boat, @arriving.bow, column) and every by: Lane {
-        result.has(by) == is_bow_behind(world, boat, @arriving.bow, column, by)
-      }
-    }
-  }
-
-  proof something_covers(world, @arriving.bow, @arriving.lane, column)
-  proof something_covers(world, @tip.bow, @tip.lane, column)
-
-  lanes = @arriving.blockers(world, column)
-  (lanes + @tip.blockers(world, column).filter(lane => not lanes.has(lane))).sorted()
+  is_spot_covered_by(world, slice, boat.lane, column, by)
+    or is_spot_covered_by(world, boat.tip(), boat.lane, column, by)
 }
 
 pub data Sight {
@@ -73,32 +37,32 @@ pub data Sight {
 
 // All that a Sight says of the picture, for a boat that arrives in this column.
 pub spec fn Sight.is_true_of(self, world: Scene, film: Film, boat: Kayak, arrival: Int) -> Bool {
-  bow = boat.hull_slice(arrival) else return false
+  slice = boat.hull_slice(arrival) else return false
   Window { earliest, latest } = @window
-  covered_on_arrival = is_bow_covered(world, boat, bow, arrival)
-  covered_just_before = is_bow_covered(world, boat, bow, arrival - 1)
+  covered_on_arrival = is_either_spot_covered(world, boat, slice, arrival)
+  covered_just_before = is_either_spot_covered(world, boat, slice, arrival - 1)
   when_hidden = if covered_on_arrival { arrival } else { arrival - 1 }
 
-  fills_pixel(world, bow, @row)
+  fills_pixel(world, slice, @row)
     and @window.is_hidden() == (covered_on_arrival or covered_just_before)
     and film.first <= earliest <= arrival <= latest <= film.last + 1
     // The window opens when a spot is covered.
-    and (every column in earliest..arrival { is_bow_covered(world, boat, bow, column) })
-    and (earliest == film.first or not is_bow_covered(world, boat, bow, earliest - 1))
+    and (every column in earliest..arrival { is_either_spot_covered(world, boat, slice, column) })
+    and (earliest == film.first or not is_either_spot_covered(world, boat, slice, earliest - 1))
     // It closes as soon as both are clear and the boat has been shown.
     and (latest > arrival) == covered_on_arrival
     and (every column in arrival..latest {
-      is_bow_covered(world, boat, bow, column)
+      is_either_spot_covered(world, boat, slice, column)
         or every earlier in arrival..=column { not world.shows_boat(boat, earlier) }
     })
-    and (latest == film.last + 1 or not is_bow_covered(world, boat, bow, latest))
+    and (latest == film.last + 1 or not is_either_spot_covered(world, boat, slice, latest))
     and (if arrival < latest <= film.last {
       any column in arrival..=latest { world.shows_boat(boat, column) }
     })
     // The lanes that are named are just those in the way.
     and @hidden_by.is_empty() == not @window.is_hidden()
     and every by: Lane {
-      @hidden_by.has(by) == is_bow_behind(world, boat, bow, when_hidden, by)
+      @hidden_by.has(by) == is_either_spot_covered_by(world, boat, slice, when_hidden, by)
     }
 }
 
@@ -123,23 +87,53 @@ pub fn of_bow(world: Scene, film: Film, boat: Kayak, arrival: Int) -> Sight {
   claim boat.hull_slice(arrival) is some(slice)
     and succeeds == any row in 0..world.camera.rows { fills_pixel(world, slice, row) }
 
-  bow = boat.hull_slice(arrival) else panic("no hull is short enough to pass between two columns")
-  spots = Spots(world, boat, bow)
-  filled = spots.arriving.rows
-  if filled.is_empty() { fail TooSmall { lane: boat.lane } }
-  found = arrival_window(
+  slice = boat.hull_slice(arrival) else panic("no hull is short enough to pass between two columns")
+  arriving = Spot(world, boat.lane, slice)
+  tip = Spot(world, boat.lane, boat.tip())
+  if arriving.rows.is_empty() { fail TooSmall { lane: boat.lane } }
+
+  window = arrival_window(
     arrival,
     film,
-    column => spots.is_covered(world, column),
+    column => arriving.is_covered(world, column) or tip.is_covered(world, column),
     column => world.shows_boat(boat, column),
   )
 
   // This restates one of `arrival_window`'s claims in terms of the rays.
-  prove found.is_hidden()
-    == (is_bow_covered(world, boat, bow, arrival) or is_bow_covered(world, boat, bow, arrival - 1))
+  prove window.is_hidden()
+    == (is_either_spot_covered(world, boat, slice, arrival)
+      or is_either_spot_covered(world, boat, slice, arrival - 1))
 
-  hidden_by = spots.blockers(world, min(arrival, found.latest - 1))
-  row = spots.arriving.middle(world, if found.is_hidden() { none } else { arrival })
+  // The window only goes past the arrival if the bow is covered then. Otherwise any cover that hid
+  // it was in the column before.
+  when_hidden = if window.latest > arrival { arrival } else { arrival - 1 }
 
-  Sight { window: found, hidden_by, row, top_row: filled[0], bottom_row: filled[filled.size - 1] }
+  Sight {
+    window,
+    hidden_by: blockers_of_either(world, arriving, tip, when_hidden),
+    row: if window.is_hidden() {
+      arriving.middle_row()
+    } else {
+      arriving.middle_clear_row(world, arrival)
+    },
+    top_row: arriving.rows[0],
+    bottom_row: arriving.rows[arriving.rows.size - 1],
+  }
+}
+
+// Returns each lane that covers either spot, in rising order.
+fn blockers_of_either(world: Scene, one: Spot, other: Spot, column: Int) -> List<Lane> {
+  claim if one.is_in(world) and other.is_in(world) {
+    result.is_empty()
+        != (is_spot_covered(world, one.slice, one.lane, column)
+          or is_spot_covered(world, other.slice, other.lane, column))
+      and every by: Lane {
+        result.has(by)
+          == (is_spot_covered_by(world, one.slice, one.lane, column, by)
+            or is_spot_covered_by(world, other.slice, other.lane, column, by))
+      }
+  }
+
+  lanes = one.blockers(world, column)
+  (lanes + other.blockers(world, column).filter(lane => not lanes.has(lane))).sorted()
 }

@@ -268,7 +268,7 @@ pub proof fn a_settled_place_follows_only_what_was_seen(heat: Race) {
 
 spec fn is_seen_before(world: Scene, boat: Kayak, arrival: Int, deadline: Int) -> Bool {
   bow = boat.hull_slice(arrival) else return false
-  not sight.is_bow_covered(world, boat, bow, arrival)
+  not sight.is_either_spot_covered(world, boat, bow, arrival)
     or any column in arrival..deadline { world.shows_boat(boat, column) }
 }
 
@@ -278,7 +278,7 @@ pub proof fn no_unseen_dnf_could_change_a_settled_place(heat: Race, index: Int, 
   require 0 <= index < heat.boats.size
   claim if judge(heat) returns answer {
     if answer.finishes[index] is none
-        and dnf_cover.is_covered_to_the_end(
+        and dnf_cover.is_tip_covered_to_the_end(
           Scene(heat),
           answer.film,
           Scene(heat).kayaks[index],
@@ -302,7 +302,7 @@ pub proof fn no_covered_tip_could_change_a_settled_place(
   require 0 <= index < heat.boats.size
   claim if judge(heat) returns answer {
     if answer.film.first <= from < to <= answer.film.last + 1
-        and spot.is_tip_covered(Scene(heat), Scene(heat).kayaks[index], from, to)
+        and spot.is_tip_covered_throughout(Scene(heat), Scene(heat).kayaks[index], from, to)
         and answer.finishes[index] is some(unseen)
         and from <= unseen.standing.column <= to {
       every entry in answer.finishes {

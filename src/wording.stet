@@ -168,8 +168,8 @@ spec fn is_covered_arriving(heat: Race, index: Int, arrival: Int) -> Bool {
   world = Scene(heat)
   boat = world.kayaks.get(index) else return false
   bow = boat.hull_slice(arrival) else return false
-  sight.is_bow_covered(world, boat, bow, arrival)
-    or sight.is_bow_covered(world, boat, bow, arrival - 1)
+  sight.is_either_spot_covered(world, boat, bow, arrival)
+    or sight.is_either_spot_covered(world, boat, bow, arrival - 1)
 }
 
 // Likewise, a boat that doesn't finish gets a ? exactly if its spot is covered as the picture ends.
@@ -178,8 +178,12 @@ pub proof fn a_covered_dnf_is_queried(heat: Race, index: Int) {
   claim if verdict.judge(heat) returns answer {
     if Scene(heat) returns world {
       if answer.finishes[index] is none {
-        is_covered =
-          dnf_cover.is_covered_to_the_end(world, answer.film, world.kayaks[index], answer.film.last)
+        is_covered = dnf_cover.is_tip_covered_to_the_end(
+          world,
+          answer.film,
+          world.kayaks[index],
+          answer.film.last,
+        )
         any dnf in answer.dnfs {
           dnf.lane == heat.boats[index].lane
             and dnf_mark(dnf) == if is_covered { "DNF?" } else { "DNF" }
