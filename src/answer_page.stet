@@ -1,11 +1,11 @@
 // The answer: the same photo with each bow marked, and under it a card for each boat, in order.
-import ./race { Label, Lane, Race }
+import ./race { Race }
 import ./page {
   LaneLabel, Page, escaped, faint_ink, ink, lane_chip, lane_fill, margin, photo_top, place_in_box,
   room_for,
 }
 import ./verdict { Finish, Verdict }
-import ./wording
+import ./wording { Summary }
 
 const warning = "#b3261e"
 
@@ -78,7 +78,7 @@ fn Tag.new(page: Page, finishers: [Finish], finish: Finish) -> Tag {
 }
 
 fn Tag.svg(self, page: Page, answer: Verdict) -> Text {
-  place = wording.place(answer, @finish)
+  place = wording.mark(answer, :finisher(@finish))
   bow = page.x(@finish.standing.column)
   middle = @left + tag_width / 2
   """
@@ -100,63 +100,37 @@ fn close_up(page: Page, finish: Finish) -> Text {
     """
 }
 
-data Card { place: Text, lane: Lane, time: Text, name: Label, remarks: List<Text>, close_up: Text }
+data Card { summary: Summary, close_up: Text }
 
 fn cards(page: Page, heat: Race, answer: Verdict) -> List<Card> {
-  claim result.size == answer.in_order().size + answer.dnfs.size
-
-  // Each finisher's card, in order, has that boat's own mark, lane, time, name and remarks.
-  claim every i, finish in answer.in_order() {
-    result[i].lane == finish.lane
-      and result[i].place == wording.place(answer, finish)
-      and result[i].time == wording.time(heat.camera, finish.standing.column)
-      and result[i].name == finish.name
-      and result[i].remarks.has(wording.cannot_settle) == not answer.is_settled(finish)
+  // Each boat's card, in order, has that boat's own mark, lane, time, name and remarks.
+  claim result.size == answer.in_order().size
+  claim every i, outcome in answer.in_order() {
+    result[i].summary == wording.summary(answer, heat.camera, outcome)
   }
 
-  // The other boats come after them, with no place.
-  claim every i, dnf in answer.dnfs {
-    result[answer.in_order().size + i].lane == dnf.lane
-      and result[answer.in_order().size + i].place == wording.dnf_mark(dnf)
-      and result[answer.in_order().size + i].remarks.has(wording.cannot_settle)
-        == (dnf.cover is not none)
-  }
-
-  finishers = answer.in_order().map(finish => Card {
-    place: wording.place(answer, finish),
-    lane: finish.lane,
-    time: wording.time(heat.camera, finish.standing.column),
-    name: finish.name,
-    remarks: wording.remarks(answer, heat.camera, finish),
-    close_up: close_up(page, finish),
-  })
-
-  finishers + answer.dnfs.map(dnf => Card {
-    place: wording.dnf_mark(dnf),
-    lane: dnf.lane,
-    time: "",
-    name: dnf.name,
-    remarks: wording.dnf_remarks(heat.camera, dnf),
-    close_up: "",
+  answer.in_order().map(outcome => Card {
+    summary: wording.summary(answer, heat.camera, outcome),
+    close_up: if outcome is :finisher(finish) { close_up(page, finish) } else { "" },
   })
 }
 
 // The viewer chooses the font, so this allows for a wide one.
 fn Card.width(self) -> Int {
-  longest_remark = @remarks.map(remark => remark.size).max() else 0
-  card_text_left + max(230 + room_for(@name, name_size), 15 * longest_remark / 2) + margin
+  longest_remark = @summary.remarks.map(remark => remark.size).max() else 0
+  card_text_left + max(230 + room_for(@summary.name, name_size), 15 * longest_remark / 2) + margin
 }
 
 fn Card.svg(self, x: Int, y: Int) -> Text {
   var svg = """
     <g transform='translate({x} {y})'>
     {@close_up}
-    <text x='{card_text_left}' y='22' font-size='20' font-weight='bold'>{@place}</text>
-    {lane_chip(@lane, card_text_left + 80, 15)}<text x='{card_text_left + 122}' y='21' font-size='16'>{@time}</text>
-    <text x='{card_text_left + 226}' y='21' font-size='{name_size}'>{escaped(@name)}</text>
+    <text x='{card_text_left}' y='22' font-size='20' font-weight='bold'>{@summary.mark}</text>
+    {lane_chip(@summary.lane, card_text_left + 80, 15)}<text x='{card_text_left + 122}' y='21' font-size='16'>{@summary.time}</text>
+    <text x='{card_text_left + 226}' y='21' font-size='{name_size}'>{escaped(@summary.name)}</text>
 
     """
-  for index, remark in @remarks {
+  for index, remark in @summary.remarks {
     style = if remark == wording.cannot_settle {
       " font-weight='bold' fill='{warning}'"
     } else {
@@ -170,7 +144,7 @@ fn Card.svg(self, x: Int, y: Int) -> Text {
 }
 
 pub fn svg(page: Page, heat: Race, answer: Verdict) -> Text {
-  finishers = answer.in_order()
+  finishers = answer.finishers()
   var marks = ""
   for finish in finishers {
     marks.add(timing_line(page, finish) + hidden_frame(page, finish))
@@ -180,7 +154,7 @@ pub fn svg(page: Page, heat: Race, answer: Verdict) -> Text {
   for tag in tags { marks.add(tag.svg(page, answer)) }
   for label in page.labels {
     if answer.dnfs.first_where(dnf => dnf.lane == label.lane) is some(dnf) {
-      marks.add(place_in_box(label, wording.dnf_mark(dnf)))
+      marks.add(place_in_box(label, wording.mark(answer, :dnf(dnf))))
     }
   }
 

@@ -1,5 +1,5 @@
 import random
-import ./race { Boat, Camera, Hull, Race }
+import ./race { Boat, Camera, Hull, Lane, Race }
 import ./samples { pages_of, race_of, steady, without_photo }
 import ./scene { Scene }
 

@@ -4,7 +4,7 @@ part of marking
 
 // The first and last columns in which a boat could have arrived. A sure DNF has none.
 spec fn times(answer: Verdict, lane: Lane) -> (Int, Int)? {
-  match try entry_in(answer, lane) {
+  match try outcome_in(answer, lane) {
     :finisher(finish) => (finish.sight.window.earliest, finish.sight.window.latest)
     :dnf(dnf) => ((try dnf.cover).since, answer.film.last + 1)
   }
@@ -144,8 +144,8 @@ spec fn surely_before(spans: [(Int, Int)?], column: Int) -> Int {
 
 proof fn goes_by_times(heat: Race, answer: Verdict, spans: [(Int, Int)?], index: Int, call: Call) {
   require is_possible(answer, heat) and has_times(answer, heat, spans) and 0 <= index < spans.size
-  claim entry_in(answer, heat.boats[index].lane) is some(entry)
-    and is_right(answer, entry, call) == match call {
+  claim outcome_in(answer, heat.boats[index].lane) is some(outcome)
+    and is_right(answer, outcome, call) == match call {
       :unsure => is_in_doubt(spans, index)
       :dnf => spans[index] is none
       :place(place) => spans[index] is some((first, _))

@@ -4,13 +4,10 @@ part fairness
 import ./calls { Call, Calls, Place }
 import ./race { Lane, Race }
 import ./standings { Standing }
-import ./verdict { Dnf, Finish, Verdict }
+import ./verdict { Dnf, Finish, Outcome, Verdict }
 import ./window { Window }
 
-// What the answer says of one boat.
-pub type Entry = finisher(Finish) | dnf(Dnf)
-
-pub fn entry_in(answer: Verdict, lane: Lane) -> Entry? {
+pub fn outcome_in(answer: Verdict, lane: Lane) -> Outcome? {
   claim if result is some(:finisher(finish)) {
     finish.lane == lane and any i in 0..answer.finishes.size { answer.finishes[i] == finish }
   }
@@ -30,14 +27,7 @@ const all_lanes: List<Lane> = List.filled_by(20, index => Lane(index + 1))
 
 // Returns the lanes that have a boat, in rising order.
 pub fn lanes(answer: Verdict) -> List<Lane> {
-  all_lanes.filter(lane => entry_in(answer, lane) is not none)
-}
-
-fn is_queried(answer: Verdict, entry: Entry) -> Bool {
-  match entry {
-    :finisher(finish) => not answer.is_settled(finish)
-    :dnf(dnf) => dnf.cover is not none
-  }
+  all_lanes.filter(lane => outcome_in(answer, lane) is not none)
 }
 
 fn overlap(a: Window, b: Window) -> Bool { a.earliest <= b.latest and b.earliest <= a.latest }
@@ -53,12 +43,12 @@ fn has_allowance(answer: Verdict, finish: Finish) -> Bool {
     and not answer.dnfs.any(dnf => dnf.cover is some(cover) and cover.since <= window.latest)
 }
 
-pub fn is_right(answer: Verdict, entry: Entry, call: Call) -> Bool {
+pub fn is_right(answer: Verdict, outcome: Outcome, call: Call) -> Bool {
   match call {
-    :unsure => is_queried(answer, entry)
-    :dnf => entry is :dnf(_) and not is_queried(answer, entry)
+    :unsure => answer.is_queried(outcome)
+    :dnf => outcome is :dnf(_) and not answer.is_queried(outcome)
     :place(place) => {
-      :finisher(finish) = entry else return false
+      :finisher(finish) = outcome else return false
       place == finish.standing.place
         and (answer.is_settled(finish) or has_allowance(answer, finish))
     }
@@ -66,8 +56,8 @@ pub fn is_right(answer: Verdict, entry: Entry, call: Call) -> Bool {
 }
 
 fn earns_point(answer: Verdict, calls: Calls, lane: Lane) -> Bool {
-  (some(entry), some(written)) = (entry_in(answer, lane), calls.get(lane)) else return false
-  is_right(answer, entry, written.call)
+  (some(outcome), some(written)) = (outcome_in(answer, lane), calls.get(lane)) else return false
+  is_right(answer, outcome, written.call)
 }
 
 pub fn points(answer: Verdict, calls: Calls) -> Int {
@@ -96,17 +86,17 @@ fn misjudges_tie(answer: Verdict, calls: Calls, finish: Finish, place: Place) ->
 // Returns none if the call for this boat is right.
 pub fn mistake(answer: Verdict, calls: Calls, lane: Lane) -> Reason? {
   // Each boat gets either its point or a reason.
-  claim if entry_in(answer, lane) is not none {
+  claim if outcome_in(answer, lane) is not none {
     (result is none) == earns_point(answer, calls, lane)
   }
 
-  entry = try entry_in(answer, lane)
+  outcome = try outcome_in(answer, lane)
   written = calls.get(lane) else return :blank
-  if is_right(answer, entry, written.call) { return none }
-  if is_queried(answer, entry) { return :guess }
+  if is_right(answer, outcome, written.call) { return none }
+  if answer.is_queried(outcome) { return :guess }
   if written.call is :unsure { return :doubt }
 
-  (:finisher(finish), :place(place)) = (entry, written.call) else return :order
+  (:finisher(finish), :place(place)) = (outcome, written.call) else return :order
   if is_fooled_by_paddle(answer, finish, place) { return :paddle }
   if misjudges_tie(answer, calls, finish, place) { :tie } else { :order }
 }

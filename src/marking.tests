@@ -119,8 +119,10 @@ test "copying the answer's marks gets every point" (seed: Int) {
   var rng = random.new(seed), calls = Calls()
   runs = List.filled_by(rng.between(1, 20), _ => any_run(edit rng))
   answer = answer_of(runs)
-  for finish in answer.in_order() { calls[finish.lane] = written(wording.place(answer, finish)) }
-  for dnf in answer.dnfs { calls[dnf.lane] = written(wording.dnf_mark(dnf)) }
+  for outcome in answer.in_order() {
+    calls[outcome.lane()] = written(wording.mark(answer, outcome))
+  }
+
   expect points(answer, calls) == runs.size and lanes(answer).size == runs.size
 }
 

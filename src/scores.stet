@@ -1,19 +1,12 @@
 // What's printed for a class's sheets.
 import printf
 import ./calls { Calls }
-import ./marking { Entry, Reason }
-import ./verdict { Verdict }
+import ./marking { Reason }
+import ./verdict { Outcome, Verdict }
 import ./wording
 
 // One trainee's sheet, with the calls for each exercise in the key.
 pub data Sheet { name: Text, exercises: List<Calls> }
-
-fn mark_of(answer: Verdict, entry: Entry) -> Text {
-  match entry {
-    :finisher(finish) => wording.place(answer, finish)
-    :dnf(dnf) => wording.dnf_mark(dnf)
-  }
-}
 
 fn score(key: [Verdict], sheet: Sheet) -> Int {
   List.filled_by(key.size, index => marking.points(key[index], sheet.exercises[index])).sum()
@@ -32,7 +25,8 @@ pub fn report(key: [Verdict], sheets: [Sheet]) -> Text {
 
         // A blank isn't listed, so that the trainee can still try it.
         written = sheet.exercises[index].get(lane) else continue
-        mark = mark_of(answer, marking.entry_in(answer, lane) else panic("the lane has a boat"))
+        outcome = marking.outcome_in(answer, lane) else panic("the lane has a boat")
+        mark = wording.mark(answer, outcome)
         text.add(
           "  exercise {index + 1}, lane {lane}: {written.text} should be {mark} ({reason})\n"
         )
@@ -44,8 +38,8 @@ pub fn report(key: [Verdict], sheets: [Sheet]) -> Text {
   text + "Mistakes: {totals.join(", ")}\n"
 }
 
-pub proof fn a_copied_mark_is_right(answer: Verdict, entry: Entry) {
-  require if entry is :finisher(finish) { 1 <= finish.standing.place <= 20 }
-  claim calls.parse_call(mark_of(answer, entry)) is some(call)
-    and marking.is_right(answer, entry, call)
+pub proof fn a_copied_mark_is_right(answer: Verdict, outcome: Outcome) {
+  require if outcome is :finisher(finish) { 1 <= finish.standing.place <= 20 }
+  claim calls.parse_call(wording.mark(answer, outcome)) is some(call)
+    and marking.is_right(answer, outcome, call)
 }

@@ -123,7 +123,7 @@ fn propose(edit rng: Rng, seed: Int, size: FieldSize, lesson: Lesson) -> Race {
 }
 
 pub fn teaches(answer: Verdict, lesson: Lesson) -> Bool {
-  order = answer.in_order()
+  order = answer.finishers()
   [winner, second, ..] = order else return false
   lead = second.standing.column - winner.standing.column
   is_readable = answer.is_settled(winner) and answer.is_settled(second)
@@ -206,7 +206,7 @@ pub fn invent(seed: Int, size: FieldSize, wanted: Lesson?) -> Race uses nothing 
     heat = propose(edit rng, seed, size, lesson)
     answer = verdict.judge(heat) catch _ { panic("a proposed race always fits in a picture") }
     if teaches(answer, lesson) {
-      proof narrow_lead_is_close(standings.of_race(heat), answer.finishes, answer.in_order())
+      proof narrow_lead_is_close(standings.of_race(heat), answer.finishes, answer.finishers())
       return heat
     }
   }

@@ -32,22 +32,22 @@ test "any seed gives a close race, and the same one each time" (
   expect times[1] - times[0] < 0.008
 
   answer = verdict.judge(heat)
-  expect answer.in_order()[..2].all(finish => answer.is_settled(finish))
+  expect answer.finishers()[..2].all(finish => answer.is_settled(finish))
 }
 
 test "each lesson has what it's named for" {
   (seed, size) = (each(0..5), FieldSize(each(3, 9)))
-  margin = verdict.judge(invent(seed, size, :margin)).in_order()
+  margin = verdict.judge(invent(seed, size, :margin)).finishers()
   expect not margin[0].standing.is_tied
 
-  tie = verdict.judge(invent(seed, size, :tie)).in_order()
+  tie = verdict.judge(invent(seed, size, :tie)).finishers()
   expect tie[1].standing.place == 1
 
-  hidden = verdict.judge(invent(seed, size, :hidden)).in_order()
+  hidden = verdict.judge(invent(seed, size, :hidden)).finishers()
   expect hidden.any(finish => finish.sight.window.is_hidden())
   expect hidden.any(finish => finish.sight.hidden_by.any(lane => lane < finish.lane))
 
-  paddle = verdict.judge(invent(seed, size, :paddle)).in_order()
+  paddle = verdict.judge(invent(seed, size, :paddle)).finishers()
   expect paddle[1].standing.place == 2
   expect paddle[1].early_paddle is some(column) and column < paddle[0].standing.column
 }
@@ -57,7 +57,7 @@ test "any lane can win, and the order in the file gives nothing away" {
   for seed in 0..40 {
     heat = invent(seed, 6, none)
     expect heat.boats.map(boat => Int(boat.lane)) == [1, 2, 3, 4, 5, 6]
-    winners.add(verdict.judge(heat).in_order()[0].lane)
+    winners.add(verdict.judge(heat).finishers()[0].lane)
   }
 
   expect winners.size == 6

@@ -29,6 +29,23 @@ fn Dnf.casts_doubt_on(self, finish: Finish) -> Bool {
   @cover is some(cover) and cover.since <= finish.standing.column
 }
 
+// What the answer says of one boat.
+pub type Outcome = finisher(Finish) | dnf(Dnf)
+
+pub fn Outcome.lane(self) -> Lane {
+  match self {
+    :finisher(finish) => finish.lane
+    :dnf(dnf) => dnf.lane
+  }
+}
+
+pub fn Outcome.name(self) -> Label {
+  match self {
+    :finisher(finish) => finish.name
+    :dnf(dnf) => dnf.name
+  }
+}
+
 pub data Verdict {
   film: Film,
   finishes: List<Finish?>,  // one for each of the race's boats
@@ -36,7 +53,7 @@ pub data Verdict {
 }
 
 // Returns the finishers by place, and by lane within a tie.
-pub fn Verdict.in_order(self) -> List<Finish> {
+pub fn Verdict.finishers(self) -> List<Finish> {
   // No finisher is left out, added or repeated, and none is listed after a worse place.
   claim is_permutation(result, @finishes.filter_map(finish => finish))
   claim every j in 0..result.size {
@@ -44,6 +61,11 @@ pub fn Verdict.in_order(self) -> List<Finish> {
   }
 
   @finishes.filter_map(finish => finish).sorted_by(finish => (finish.standing.place, finish.lane))
+}
+
+// Returns the finishers, and then the DNFs by lane.
+pub fn Verdict.in_order(self) -> List<Outcome> {
+  @finishers().map(finish => Outcome.finisher(finish)) + @dnfs.map(dnf => Outcome.dnf(dnf))
 }
 
 // Returns the lanes of the hidden bows and unseen DNFs that may have arrived before, with or after
@@ -56,7 +78,7 @@ pub fn Verdict.hidden_rivals(self, finish: Finish) -> List<Lane> {
       }) or any dnf in @dnfs { dnf.lane == lane and dnf.casts_doubt_on(finish) })
   }
 
-  bows = @in_order().filter(other => other.casts_doubt_on(finish)).map(other => other.lane)
+  bows = @finishers().filter(other => other.casts_doubt_on(finish)).map(other => other.lane)
   unseen = @dnfs.filter(dnf => dnf.casts_doubt_on(finish)).map(dnf => dnf.lane)
   (bows + unseen).sorted()
 }
@@ -102,6 +124,14 @@ pub fn Verdict.is_settled(self, finish: Finish) -> Bool {
   not finish.sight.window.is_hidden()
     and not @finishes.any(entry => entry is some(other) and other.casts_doubt_on(finish))
     and not @dnfs.any(dnf => dnf.casts_doubt_on(finish))
+}
+
+// Whether this boat's mark has a ?.
+pub fn Verdict.is_queried(self, outcome: Outcome) -> Bool {
+  match outcome {
+    :finisher(finish) => not @is_settled(finish)
+    :dnf(dnf) => dnf.cover is not none
+  }
 }
 
 pub spec fn Dnf.is_true_of(self, heat: Race, photo: Film, index: Int) -> Bool {

@@ -4,7 +4,7 @@ import ./samples { low_camera, pixels_of, race_of, steady, tall }
 
 fn summary(heat: Race) -> Text {
   verdict = judge(heat)
-  verdict.in_order()
+  verdict.finishers()
     .map(finish => {
       "{finish.standing.place}:{finish.lane}{if verdict.is_settled(finish) { "" } else { "?" }}"
     })
@@ -105,7 +105,7 @@ test "a trainee who goes by what the picture shows gets every settled place righ
 
   answer = judge(heat)
   sightings = first_sightings(Scene(heat), answer.film)
-  for finish in answer.in_order().filter(finish => answer.is_settled(finish)) {
+  for finish in answer.finishers().filter(finish => answer.is_settled(finish)) {
     column = finish.standing.column
     expect sightings.get(finish.lane) == column
     expect finish.standing.place == 1 + sightings.count((_, other) => other < column)
@@ -121,7 +121,9 @@ test "a paddle that's first over the line wins nothing" {
   short = Boat { ..steady(1, 2.002, speed: 2), hull: Hull { length: 1.8 }, phase: 0.2 }
   heat = race_of([short, steady(4, 5)])
   expect summary(heat) == "1:4 2:1"
-  expect judge(heat).in_order().map(finish => finish.early_paddle is some(column) and column < 1000)
+  expect judge(heat)
+      .finishers()
+      .map(finish => finish.early_paddle is some(column) and column < 1000)
     == [false, true]
 }
 

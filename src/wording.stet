@@ -4,7 +4,7 @@ import ./race { Camera, Label, Lane, Race }
 import ./scene { Scene }
 import ./sight
 import ./track
-import ./verdict { Dnf, Finish, Verdict }
+import ./verdict { Dnf, Finish, Outcome, Verdict }
 
 pub const cannot_settle = "The picture alone cannot settle this place."
 
@@ -26,7 +26,7 @@ pub fn ordinal(place: Int) -> Text {
 }
 
 // Such as "1st", "=2nd" for a tie, or "4th?" if the picture can't settle it.
-pub fn place(answer: Verdict, finish: Finish) -> Text {
+fn finisher_mark(answer: Verdict, finish: Finish) -> Text {
   claim result.starts_with("=") == finish.standing.is_tied
   claim result.ends_with("?") == not answer.is_settled(finish)
 
@@ -37,6 +37,19 @@ pub fn place(answer: Verdict, finish: Finish) -> Text {
   tie = if finish.standing.is_tied { "=" } else { "" }
   doubt = if answer.is_settled(finish) { "" } else { "?" }
   "{tie}{ordinal(finish.standing.place)}{doubt}"
+}
+
+fn dnf_mark(dnf: Dnf) -> Text {
+  if dnf.cover is none { "DNF" } else { "DNF?" }
+}
+
+pub fn mark(answer: Verdict, outcome: Outcome) -> Text {
+  claim result.ends_with("?") == answer.is_queried(outcome)
+
+  match outcome {
+    :finisher(finish) => finisher_mark(answer, finish)
+    :dnf(dnf) => dnf_mark(dnf)
+  }
 }
 
 fn lanes_text(lanes: [Lane]) -> Text {
@@ -68,13 +81,13 @@ fn paddle_remark(answer: Verdict, camera: Camera, column: Int) -> Text {
   }
 }
 
-pub fn remarks(answer: Verdict, camera: Camera, finish: Finish) -> List<Text> {
+fn finisher_remarks(answer: Verdict, camera: Camera, finish: Finish) -> List<Text> {
   claim if finish.sight.window.is_hidden() { result.has(cannot_settle) }
   claim result.has(cannot_settle) == not answer.is_settled(finish)
 
   var lines = List<Text>()
   if finish.standing.is_tied {
-    level = answer.in_order().filter(other => other.standing.column == finish.standing.column)
+    level = answer.finishers().filter(other => other.standing.column == finish.standing.column)
     partners = level.map(other => other.lane).filter(lane => lane != finish.lane)
     lines.push("Tied with {lanes_text(partners)}, in the same column.")
   }
@@ -94,16 +107,12 @@ pub fn remarks(answer: Verdict, camera: Camera, finish: Finish) -> List<Text> {
   lines
 }
 
-pub fn dnf_mark(dnf: Dnf) -> Text {
-  if dnf.cover is none { "DNF" } else { "DNF?" }
-}
-
 // The camera's seconds may run out partway to another column.
 fn unfinished_remark(camera: Camera) -> Text {
   "The bow doesn't reach the line by the camera's last column, at {time(camera, track.last_column(camera))}."
 }
 
-pub fn dnf_remarks(camera: Camera, dnf: Dnf) -> List<Text> {
+fn dnf_remarks(camera: Camera, dnf: Dnf) -> List<Text> {
   claim result.has(cannot_settle) == (dnf.cover is not none)
 
   cover = dnf.cover else return [unfinished_remark(camera)]
@@ -114,42 +123,49 @@ pub fn dnf_remarks(camera: Camera, dnf: Dnf) -> List<Text> {
   ]
 }
 
-fn entry(standing: Str, lane: Lane, clock: Str, name: Label, notes: [Text]) -> Text {
-  claim result.starts_with("{standing.pad_end(7)}lane {lane}")
+// All that's said of one boat, both in the terminal and on its card. A DNF's time is empty.
+pub data Summary { mark: Text, lane: Lane, time: Text, name: Label, remarks: List<Text> }
 
-  heading = "{standing.pad_end(7)}lane {"{lane}".pad_end(3)}{clock.pad_start(9)}  {name}"
-  "{heading.trim_end()}\n" + notes.map(note => "       {note}\n").join("")
+pub fn summary(answer: Verdict, camera: Camera, outcome: Outcome) -> Summary {
+  claim result.mark == mark(answer, outcome)
+  claim result.lane == outcome.lane() and result.name == outcome.name()
+  claim result.remarks.has(cannot_settle) == answer.is_queried(outcome)
+  claim match outcome {
+    :finisher(finish) => result.time == time(camera, finish.standing.column)
+      and result.remarks == finisher_remarks(answer, camera, finish)
+    :dnf(dnf) => result.time == "" and result.remarks == dnf_remarks(camera, dnf)
+  }
+
+  (clock, remarks) = match outcome {
+    :finisher(finish) =>
+      (time(camera, finish.standing.column), finisher_remarks(answer, camera, finish))
+    :dnf(dnf) => ("", dnf_remarks(camera, dnf))
+  }
+
+  Summary {
+    mark: mark(answer, outcome),
+    lane: outcome.lane(),
+    time: clock,
+    name: outcome.name(),
+    remarks,
+  }
+}
+
+fn Summary.lines(self) -> Text {
+  claim result.starts_with("{@mark.pad_end(7)}lane {@lane}")
+
+  heading = "{@mark.pad_end(7)}lane {"{@lane}".pad_end(3)}{@time.pad_start(9)}  {@name}"
+  "{heading.trim_end()}\n" + @remarks.map(remark => "       {remark}\n").join("")
 }
 
 pub fn report(heat: Race, answer: Verdict) -> Text {
-  // Each finisher has an entry, with that boat's own mark, lane, time and remarks.
-  claim every finish in answer.in_order() {
-    result.contains(
-      entry(
-        place(answer, finish),
-        finish.lane,
-        time(heat.camera, finish.standing.column),
-        finish.name,
-        remarks(answer, heat.camera, finish),
-      )
-    )
-  }
-
-  claim every dnf in answer.dnfs {
-    result.contains(entry(dnf_mark(dnf), dnf.lane, "", dnf.name, dnf_remarks(heat.camera, dnf)))
+  // Each boat is listed with its own mark, lane, time and remarks.
+  claim every outcome in answer.in_order() {
+    result.contains(summary(answer, heat.camera, outcome).lines())
   }
 
   var text = "{heat.title}\n"
-  for finish in answer.in_order() {
-    clock = time(heat.camera, finish.standing.column)
-    notes = remarks(answer, heat.camera, finish)
-    text.add(entry(place(answer, finish), finish.lane, clock, finish.name, notes))
-  }
-
-  for dnf in answer.dnfs {
-    text.add(entry(dnf_mark(dnf), dnf.lane, "", dnf.name, dnf_remarks(heat.camera, dnf)))
-  }
-
+  for outcome in answer.in_order() { text.add(summary(answer, heat.camera, outcome).lines()) }
   text
 }
 
@@ -158,7 +174,7 @@ pub proof fn a_covered_bow_is_queried(heat: Race) {
   claim if verdict.judge(heat) returns answer {
     every i, entry in answer.finishes {
       if entry is some(finish) and is_covered_arriving(heat, i, finish.standing.column) {
-        place(answer, finish).ends_with("?")
+        finisher_mark(answer, finish).ends_with("?")
       }
     }
   }
