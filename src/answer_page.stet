@@ -153,7 +153,7 @@ pub fn svg(page: Page, heat: Race, answer: Verdict) -> Text {
   tags = finishers.map(finish => Tag(page, finishers, finish))
   for tag in tags { marks.add(tag.svg(page, answer)) }
   for label in page.labels {
-    if answer.dnfs.first_where(dnf => dnf.lane == label.lane) is some(dnf) {
+    if answer.outcome_in(label.lane) is some(:dnf(dnf)) {
       marks.add(place_in_box(label, wording.mark(answer, :dnf(dnf))))
     }
   }

@@ -151,7 +151,7 @@ fn tags_on(svg: Str) -> List<Area> {
 
 // A bow's line and its first ten columns, from the top of its slice down to the water.
 fn meeting_of(world: Scene, answer: Verdict, index: Int) -> Area {
-  column = answer.finishes[index]?.standing.column else panic("every boat finishes")
+  column = answer.outcomes[index].finish()?.standing.column else panic("every boat finishes")
   boat = world.kayaks[index]
   slice = boat.hull_slice(column)?.bounds() else panic("its hull is on the line")
   x = F64(136 + column - answer.film.first)

@@ -60,7 +60,7 @@ fn expect_same_crops(cover: Boat, one: Boat, other: Boat) {
   camera = Camera { ..low_camera, column_ms: 5, seconds: 3 }
   heats = [one, other].map(boat => race_of([tall(cover), boat], camera))
   answers = heats.map(verdict.judge)
-  expect answers[0].finishes[1]?.standing != answers[1].finishes[1]?.standing
+  expect answers[0].outcomes[1].finish()?.standing != answers[1].outcomes[1].finish()?.standing
   expect answers[0].film == answers[1].film
   expect crops_of(heats[0]) == crops_of(heats[1])
 }

@@ -4,43 +4,22 @@ part fairness
 import ./calls { Call, Calls, Place }
 import ./race { Lane, Race }
 import ./standings { Standing }
-import ./verdict { Dnf, Finish, Outcome, Verdict }
+import ./verdict { Finish, Outcome, Verdict }
 import ./window { Window }
-
-pub fn outcome_in(answer: Verdict, lane: Lane) -> Outcome? {
-  claim if result is some(:finisher(finish)) {
-    finish.lane == lane and any i in 0..answer.finishes.size { answer.finishes[i] == finish }
-  }
-
-  claim if result is some(:dnf(dnf)) { dnf.lane == lane and answer.dnfs.has(dnf) }
-  claim (result is some(:finisher(_))) == any entry in answer.finishes { entry?.lane == lane }
-  claim if any dnf in answer.dnfs { dnf.lane == lane } { result is not none }
-
-  for entry in answer.finishes {
-    if entry is some(finish) and finish.lane == lane { return :finisher(finish) }
-  }
-
-  :dnf(try answer.dnfs.first_where(dnf => dnf.lane == lane))
-}
 
 const all_lanes: List<Lane> = List.filled_by(20, index => Lane(index + 1))
 
 // Returns the lanes that have a boat, in rising order.
 pub fn lanes(answer: Verdict) -> List<Lane> {
-  all_lanes.filter(lane => outcome_in(answer, lane) is not none)
+  all_lanes.filter(lane => answer.outcome_in(lane) is not none)
 }
-
-fn overlap(a: Window, b: Window) -> Bool { a.earliest <= b.latest and b.earliest <= a.latest }
 
 // Whether a hidden bow's place can be worked out, since no other boat could have arrived with it.
 fn has_allowance(answer: Verdict, finish: Finish) -> Bool {
   window = finish.sight.window
-  window.is_hidden()
-    and window.latest <= answer.film.last
-    and not answer.finishes.any(entry => {
-      entry is some(other) and other.lane != finish.lane and overlap(other.sight.window, window)
-    })
-    and not answer.dnfs.any(dnf => dnf.cover is some(cover) and cover.since <= window.latest)
+  window.is_hidden() and window.latest <= answer.film.last and not answer.outcomes.any(other => {
+    other.lane() != finish.lane and other.window() is some(theirs) and theirs.overlaps(window)
+  })
 }
 
 pub fn is_right(answer: Verdict, outcome: Outcome, call: Call) -> Bool {
@@ -56,7 +35,7 @@ pub fn is_right(answer: Verdict, outcome: Outcome, call: Call) -> Bool {
 }
 
 fn earns_point(answer: Verdict, calls: Calls, lane: Lane) -> Bool {
-  (some(outcome), some(written)) = (outcome_in(answer, lane), calls.get(lane)) else return false
+  (some(outcome), some(written)) = (answer.outcome_in(lane), calls.get(lane)) else return false
   is_right(answer, outcome, written.call)
 }
 
@@ -69,14 +48,14 @@ pub type Reason = blank | guess | doubt | paddle | tie | order
 
 fn is_fooled_by_paddle(answer: Verdict, finish: Finish, place: Place) -> Bool {
   paddle = finish.early_paddle else return false
-  place < finish.standing.place and answer.finishes.any(entry => {
-    entry is some(other) and paddle < other.standing.column < finish.standing.column
+  place < finish.standing.place and answer.outcomes.any(outcome => {
+    outcome is :finisher(other) and paddle < other.standing.column < finish.standing.column
   })
 }
 
 fn misjudges_tie(answer: Verdict, calls: Calls, finish: Finish, place: Place) -> Bool {
-  answer.finishes.any(entry => {
-    entry is some(other)
+  answer.outcomes.any(outcome => {
+    outcome is :finisher(other)
       and calls.get(other.lane) is some(written)
       and written.call is :place(theirs)
       and (theirs == place) != (other.standing.column == finish.standing.column)
@@ -86,11 +65,11 @@ fn misjudges_tie(answer: Verdict, calls: Calls, finish: Finish, place: Place) ->
 // Returns none if the call for this boat is right.
 pub fn mistake(answer: Verdict, calls: Calls, lane: Lane) -> Reason? {
   // Each boat gets either its point or a reason.
-  claim if outcome_in(answer, lane) is not none {
+  claim if answer.outcome_in(lane) is not none {
     (result is none) == earns_point(answer, calls, lane)
   }
 
-  outcome = try outcome_in(answer, lane)
+  outcome = try answer.outcome_in(lane)
   written = calls.get(lane) else return :blank
   if is_right(answer, outcome, written.call) { return none }
   if answer.is_queried(outcome) { return :guess }

@@ -4,6 +4,7 @@ import ./dnf_cover { Cover }
 import ./film { Film }
 import ./sight { Sight }
 import ./standings { Standing }
+import ./verdict { Dnf }
 import ./wording
 
 // A boat as the picture leaves it. A DNF has no column, and has a window only if it's `DNF?`.
@@ -24,13 +25,12 @@ fn unseen_dnf(since: Int) -> Run {
 
 // The boats are in lanes 1, 2 and so on.
 fn answer_of(runs: [Run]) -> Verdict {
-  var answer = Verdict { film: Film { first: 0, last: last_column }, finishes: [], dnfs: [] }
+  var answer = Verdict { film: Film { first: 0, last: last_column }, outcomes: [] }
   for index, run in runs {
     lane = Lane(index + 1)
     (some(column), some(window)) = (run.column, run.window) else {
-      cover = run.window.map(window => Cover { since: window.earliest, hidden_by: [1] })
-      answer.finishes.push(none)
-      answer.dnfs.push(Dnf { lane, name: "", cover })
+      cover = run.window.map(window => Cover { window, hidden_by: [1] })
+      answer.outcomes.push(:dnf(Dnf { lane, name: "", cover }))
       continue
     }
 
@@ -41,7 +41,8 @@ fn answer_of(runs: [Run]) -> Verdict {
     }
 
     sight = Sight { window, hidden_by: [], row: 0, top_row: 0, bottom_row: 0 }
-    answer.finishes.push(Finish { lane, name: "", standing, sight, early_paddle: run.paddle })
+    finish = Finish { lane, name: "", standing, sight, early_paddle: run.paddle }
+    answer.outcomes.push(:finisher(finish))
   }
 
   answer

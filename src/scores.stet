@@ -13,7 +13,7 @@ fn score(key: [Verdict], sheet: Sheet) -> Int {
 }
 
 pub fn report(key: [Verdict], sheets: [Sheet]) -> Text {
-  boats = key.sum(answer => answer.finishes.size)
+  boats = key.sum(answer => answer.outcomes.size)
   var text = "", mistakes = List<Reason>()
   for sheet in sheets {
     // A trainee may have named the file, so its name mustn't be able to forge a line.
@@ -25,7 +25,7 @@ pub fn report(key: [Verdict], sheets: [Sheet]) -> Text {
 
         // A blank isn't listed, so that the trainee can still try it.
         written = sheet.exercises[index].get(lane) else continue
-        outcome = marking.outcome_in(answer, lane) else panic("the lane has a boat")
+        outcome = answer.outcome_in(lane) else panic("the lane has a boat")
         mark = wording.mark(answer, outcome)
         text.add(
           "  exercise {index + 1}, lane {lane}: {written.text} should be {mark} ({reason})\n"

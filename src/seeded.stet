@@ -5,7 +5,7 @@ import ./kayak
 import ./race { Boat, Camera, ColumnMs, Hull, Lane, Nose, Race, RhythmPoint, SpeedPoint }
 import ./standings { Standing }
 import ./track
-import ./verdict { Finish, Verdict }
+import ./verdict { Finish, Outcome, Verdict }
 
 pub type FieldSize = Int where 3 <= it <= 9
 
@@ -127,7 +127,7 @@ pub fn teaches(answer: Verdict, lesson: Lesson) -> Bool {
   [winner, second, ..] = order else return false
   lead = second.standing.column - winner.standing.column
   is_readable = answer.is_settled(winner) and answer.is_settled(second)
-  order.size == answer.finishes.size and is_readable and lead <= max_margin and match lesson {
+  order.size == answer.outcomes.size and is_readable and lead <= max_margin and match lesson {
     :margin => lead > 0
     :tie => lead == 0
     :hidden => order.any(finish => finish.sight.hidden_by.any(lane => lane < finish.lane))
@@ -149,16 +149,16 @@ spec fn is_close(places: [Standing?]) -> Bool {
 
 // A narrow lead in the answer's order is a close race by the standings. The prover's own search for
 // this is too long to rely on.
-proof fn narrow_lead_is_close(places: [Standing?], finishes: [Finish?], order: [Finish]) {
-  require places.size == finishes.size
-    and every i in 0..places.size { finishes[i]?.standing == places[i] }
-  require is_permutation(order, finishes.filter_map(finish => finish))
-  require order.size == finishes.size and order.size >= 2
+proof fn narrow_lead_is_close(places: [Standing?], outcomes: [Outcome], order: [Finish]) {
+  require places.size == outcomes.size
+    and every i in 0..places.size { outcomes[i].finish()?.standing == places[i] }
+  require is_permutation(order, outcomes.filter_map(outcome => outcome.finish()))
+  require order.size == outcomes.size and order.size >= 2
   require every finish in order { order[0].standing.column <= finish.standing.column }
   require order[1].standing.column <= order[0].standing.column + 3
   claim is_close(places)
 
-  none_is_dropped(finishes)
+  none_is_dropped(outcomes)
   prove every i in 0..places.size {
     if places[i] is some(boat) {
       places.count(other => other is some(rival) and rival.column <= boat.column + 3) >= 2
@@ -167,29 +167,31 @@ proof fn narrow_lead_is_close(places: [Standing?], finishes: [Finish?], order: [
     if places[i] is some(boat) {
       // The first two in the order are both within that limit.
       prove order.count(finish => finish.standing.column <= boat.column + 3) >= 2
-      same_count(places, finishes, boat.column + 3)
+      same_count(places, outcomes, boat.column + 3)
     }
   }
 }
 
-proof fn none_is_dropped(finishes: [Finish?]) {
-  spec kept = finishes.filter_map(finish => finish).size
-  claim kept <= finishes.size
-  claim if kept == finishes.size {
-    every i in 0..finishes.size { finishes[i] is not none }
+proof fn none_is_dropped(outcomes: [Outcome]) {
+  spec kept = outcomes.filter_map(outcome => outcome.finish()).size
+  claim kept <= outcomes.size
+  claim if kept == outcomes.size {
+    every i in 0..outcomes.size { outcomes[i] is :finisher(_) }
   }
 
-  if finishes.size > 0 { none_is_dropped(finishes[..finishes.size - 1]) }
+  if outcomes.size > 0 { none_is_dropped(outcomes[..outcomes.size - 1]) }
 }
 
-proof fn same_count(places: [Standing?], finishes: [Finish?], limit: Int) {
-  require places.size == finishes.size
-    and every i in 0..places.size { finishes[i]?.standing == places[i] }
+proof fn same_count(places: [Standing?], outcomes: [Outcome], limit: Int) {
+  require places.size == outcomes.size
+    and every i in 0..places.size { outcomes[i].finish()?.standing == places[i] }
   claim places.count(other => other is some(rival) and rival.column <= limit)
-    == finishes.filter_map(finish => finish).count(finish => finish.standing.column <= limit)
+    == outcomes
+      .filter_map(outcome => outcome.finish())
+      .count(finish => finish.standing.column <= limit)
 
   if places.size > 0 {
-    same_count(places[..places.size - 1], finishes[..places.size - 1], limit)
+    same_count(places[..places.size - 1], outcomes[..places.size - 1], limit)
   }
 }
 
@@ -206,7 +208,7 @@ pub fn invent(seed: Int, size: FieldSize, wanted: Lesson?) -> Race uses nothing 
     heat = propose(edit rng, seed, size, lesson)
     answer = verdict.judge(heat) catch _ { panic("a proposed race always fits in a picture") }
     if teaches(answer, lesson) {
-      proof narrow_lead_is_close(standings.of_race(heat), answer.finishes, answer.finishers())
+      proof narrow_lead_is_close(standings.of_race(heat), answer.outcomes, answer.finishers())
       return heat
     }
   }

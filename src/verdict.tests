@@ -162,7 +162,7 @@ test "a paddle's time is the first column before its bow's with a whole pixel of
   height = race.CameraHeight(rng.between(3, 12))
   camera = Camera { column_ms: 10, seconds: 2, height, rows: rng.between(100, 300) }
   answer = judge(race_of([rival, boat], camera))
-  finish = answer.finishes[1] else panic("it finishes")
+  finish = answer.outcomes[1].finish() else panic("it finishes")
   before = List.filled_by(finish.standing.column, column => column)[answer.film.first..]
   expect finish.early_paddle
     == before.first_where(column => fills_a_pixel(rival, boat, camera, column))
@@ -170,8 +170,8 @@ test "a paddle's time is the first column before its bow's with a whole pixel of
 
 test "no rhythm changes a place" (rhythm: Rhythm, phase: race.Phase) {
   short = Boat { ..steady(1, 2.002, speed: 2), hull: Hull { length: 1.5 }, rhythm, phase }
-  finishes = judge(race_of([short, steady(2, 5)])).finishes
-  expect finishes.map(finish => finish?.standing.place) == [2, 1]
+  outcomes = judge(race_of([short, steady(2, 5)])).outcomes
+  expect outcomes.map(outcome => outcome.finish()?.standing.place) == [2, 1]
 }
 
 test "any race is judged, or refused for a reason" (boats: List<Boat>, camera: Camera) {
@@ -179,5 +179,5 @@ test "any race is judged, or refused for a reason" (boats: List<Boat>, camera: C
   for boat in boats.first_items(3) { field.push(Boat { ..boat, lane: field.size + 1 }) }
   short_run = Camera { ..camera, seconds: min(camera.seconds, 2) }
   verdict = judge(race_of(field, short_run)) catch _ { return }
-  expect verdict.finishes.size == field.size
+  expect verdict.outcomes.size == field.size
 }

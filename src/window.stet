@@ -2,12 +2,17 @@
 // casts a ray.
 import ./film { Film }
 
-// The columns in which a bow may have arrived, for all that the picture shows.
+// The columns in which a boat may have arrived, for all that the picture shows. If `latest` is past
+// the picture's last column, it may have arrived later still, or never.
 pub data Window { earliest: Int, latest: Int }
 
 pub fn Window.is_hidden(self) -> Bool { @earliest != @latest }
 
 pub fn Window.has(self, column: Int) -> Bool { @earliest <= column <= @latest }
+
+pub fn Window.overlaps(self, other: Window) -> Bool {
+  @earliest <= other.latest and other.earliest <= @latest
+}
 
 // Returns the first column of the unbroken cover that leads up to `end`, or `end` if there's none.
 pub fn cover_start(end: Int, film: Film, is_covered: pure fn(Int) -> Bool) -> Int {

@@ -118,7 +118,7 @@ fn dnf_remarks(camera: Camera, dnf: Dnf) -> List<Text> {
   cover = dnf.cover else return [unfinished_remark(camera)]
   [
     unfinished_remark(camera),
-    "Its spot is hidden behind {cover_text(dnf.lane, cover.hidden_by)}, so the picture can't rule out an arrival from {time(camera, cover.since)} on.",
+    "Its spot is hidden behind {cover_text(dnf.lane, cover.hidden_by)}, so the picture can't rule out an arrival from {time(camera, cover.window.earliest)} on.",
     cannot_settle,
   ]
 }
@@ -172,9 +172,9 @@ pub fn report(heat: Race, answer: Verdict) -> Text {
 // From a race to the mark that a trainee reads: a bow whose spot is covered as it arrives gets a ?.
 pub proof fn a_covered_bow_is_queried(heat: Race) {
   claim if verdict.judge(heat) returns answer {
-    every i, entry in answer.finishes {
-      if entry is some(finish) and is_covered_arriving(heat, i, finish.standing.column) {
-        finisher_mark(answer, finish).ends_with("?")
+    every i, outcome in answer.outcomes {
+      if outcome is :finisher(finish) and is_covered_arriving(heat, i, finish.standing.column) {
+        mark(answer, outcome).ends_with("?")
       }
     }
   }
@@ -183,9 +183,9 @@ pub proof fn a_covered_bow_is_queried(heat: Race) {
 spec fn is_covered_arriving(heat: Race, index: Int, arrival: Int) -> Bool {
   world = Scene(heat)
   boat = world.kayaks.get(index) else return false
-  bow = boat.hull_slice(arrival) else return false
-  sight.is_either_spot_covered(world, boat, bow, arrival)
-    or sight.is_either_spot_covered(world, boat, bow, arrival - 1)
+  slice = boat.hull_slice(arrival) else return false
+  sight.is_either_spot_covered(world, boat, slice, arrival)
+    or sight.is_either_spot_covered(world, boat, slice, arrival - 1)
 }
 
 // Likewise, a boat that doesn't finish gets a ? exactly if its spot is covered as the picture ends.
@@ -193,17 +193,11 @@ pub proof fn a_covered_dnf_is_queried(heat: Race, index: Int) {
   require 0 <= index < heat.boats.size
   claim if verdict.judge(heat) returns answer {
     if Scene(heat) returns world {
-      if answer.finishes[index] is none {
-        is_covered = dnf_cover.is_tip_covered_to_the_end(
-          world,
-          answer.film,
-          world.kayaks[index],
-          answer.film.last,
-        )
-        any dnf in answer.dnfs {
-          dnf.lane == heat.boats[index].lane
-            and dnf_mark(dnf) == if is_covered { "DNF?" } else { "DNF" }
-        }
+      if answer.outcomes[index] is :dnf(dnf) {
+        boat = world.kayaks[index]
+        is_covered = dnf_cover.is_tip_covered_to_the_end(world, answer.film, boat, answer.film.last)
+        dnf.lane == heat.boats[index].lane
+          and mark(answer, answer.outcomes[index]) == if is_covered { "DNF?" } else { "DNF" }
       }
     }
   }
