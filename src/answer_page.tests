@@ -2,6 +2,7 @@ import random
 import ./race { Boat, Camera, Hull, Lane, Race }
 import ./samples { pages_of, race_of, steady, without_photo }
 import ./scene { Scene }
+import ./wording
 
 fn coarse_race(take boats: List<Boat>) -> Race {
   race_of(boats, Camera { column_ms: 10, height: 6, rows: 200, seconds: 3 })
