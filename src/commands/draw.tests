@@ -14,6 +14,27 @@ test "a race is drawn" with scenarios {
   })
 }
 
+test "the README's example prints what it shows" with scenarios {
+  with_tool(() => {
+    write_file("club-final.json", race_files.club_final)
+    order = """
+      Club final
+      =1st   lane 1    2.000 s  Ada
+             Tied with lane 3, in the same column.
+      =1st   lane 3    2.000 s  Cleo and Dev
+             Tied with lane 1, in the same column.
+      3rd    lane 4    2.007 s  Eli, who stops paddling
+      4th    lane 5    2.046 s  Fen, in a playboat
+             Its paddle reached the line at 1.901 s, which doesn't count.
+      5th?   lane 2    2.511 s  Bo
+             The bow is hidden behind lane 1, and could have arrived from 2.483 s to 2.537 s.
+             The picture alone cannot settle this place.
+
+      """
+    expect run_command("draw club-final.json --out heat") == CommandResult { stdout: order }
+  })
+}
+
 test "a race of over a minute is refused until the camera's seconds are raised" with scenarios {
   with_tool(() => {
     write_file("race.json", race_files.long_race)
