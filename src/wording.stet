@@ -45,6 +45,8 @@ fn dnf_mark(dnf: Dnf) -> Text {
 
 pub fn mark(answer: Verdict, outcome: Outcome) -> Text {
   claim result.ends_with("?") == answer.is_queried(outcome)
+  claim if outcome is :finisher(finish) { result == finisher_mark(answer, finish) }
+  claim if outcome is :dnf(dnf) { result == dnf_mark(dnf) }
 
   match outcome {
     :finisher(finish) => finisher_mark(answer, finish)
